@@ -1,0 +1,19 @@
+# Notes
+
+## Open questions
+- **Do the built-in columns match the owner's files?** They were written from knowledge of the 1995
+  guide, with no copy of it and no real file at hand. Compare src/guide_1995.csv with its Appendix E.
+- **Should a route that passes under a structure have ratings?** SPEC.md makes no exception, but the
+  guide doesn't ask for ratings in those records (item 5A is 2, or A to Z). So a blank rating there
+  isn't reported. One that's written is checked like any other.
+- **Is a line of another length always malformed?** Here it is, even if it only lost trailing blanks,
+  since that looks the same as a line that lost a character and has shifted.
+
+## Rules that must always hold
+1. Every rating that doesn't fit its structure's type is reported, with its record and field, and a
+   rating that fits is never reported.
+2. A measurement in the CSV is exactly the number in the record. Nothing is rounded or guessed.
+3. An identifier keeps its leading zeros.
+4. A blank never becomes zero.
+5. A malformed line is reported, and changes nothing about the lines after it.
+6. No line vanishes: each one becomes a row, or is reported as malformed.
