@@ -1,0 +1,155 @@
+// A layout says where each field is in a record, and how to read it. It comes from a CSV table.
+import csv
+import ./measurement { Places }
+import ./ratings { Component }
+
+pub type Column = Size where it >= 1, "must be 1 or more"
+
+// Counted from 1, with both ends included, as the guide does.
+pub data Columns { start: Column, end: Column } where start <= end
+
+pub type Kind = text | number(Places) | rating(Component) | design
+
+// `item` is the field's number in the guide, such as 43B, and is empty if it has none.
+pub data Field { item: Text, heading: Text, columns: Columns, kind: Kind }
+
+// Each optional gives the columns of an item that the checks or the report need, if there is one.
+pub data Layout {
+  fields: List<Field> = [],
+  structure_number: Columns? = none,
+  record_type: Columns? = none,
+  design: Columns? = none,
+}
+
+pub data Invalid { message: Text }
+
+// The columns that the CSV has besides the layout's fields.
+pub const line_heading = "line"
+pub const suspects_heading = "suspect_fields"
+
+// One row of the table, as it's written.
+data Row {
+  item: Text,
+  heading: Text,
+  start: Column,
+  end: Column,
+  decimals: Places?,
+  kind: RowKind?,
+}
+
+type RowKind = text | number
+Row is csv.Csv
+
+const row_options = csv.RecordOptions { allow_missing: ["kind"], trim_cells: true }
+
+type Role = structure_number | record_type | design | rating(Component)
+
+// An item that has a meaning to the program, and the width that it has to have, if any.
+data KnownItem { role: Role, width: Int? }
+
+fn known_item(item: Str) -> KnownItem? {
+  match item {
+    "8" => KnownItem { role: :structure_number, width: none }
+    "5A" => KnownItem { role: :record_type, width: 1 }
+    "43" => KnownItem { role: :design, width: 3 }
+    "43B" => KnownItem { role: :design, width: 2 }
+    "58" => KnownItem { role: :rating(:deck), width: 1 }
+    "59" => KnownItem { role: :rating(:superstructure), width: 1 }
+    "60" => KnownItem { role: :rating(:substructure), width: 1 }
+    "61" => KnownItem { role: :rating(:channel), width: 1 }
+    "62" => KnownItem { role: :rating(:culvert), width: 1 }
+    else => none
+  }
+}
+
+pub fn parse(text: Str) -> Layout {
+  layout = read_rows(text) catch e {
+    fail match e {
+      Invalid(invalid) => invalid
+      csv.ParseError(reason) => Invalid { message: "{reason}" }
+      csv.RecordError(reason) => Invalid { message: "{reason}" }
+    }
+  }
+
+  if layout.fields.is_empty() { fail Invalid { message: "it lists no fields" } }
+  layout
+}
+
+fn read_rows(text: Str) -> Layout {
+  var layout = Layout {}, rows = csv.named_reader(text, ',')
+  rows.rename_columns(name => name.trim().lower_ascii())
+  while rows.next() {
+    layout.add(rows.decode<Row>(row_options)) catch Invalid(invalid) {
+      fail Invalid { message: "{invalid.message}, on line {rows.line}" }
+    }
+  }
+
+  layout
+}
+
+fn Layout.add(edit self, row: Row) {
+  heading = row.heading
+  if heading.is_empty() { fail Invalid { message: "the heading is blank" } }
+  if heading.has_controls() or row.item.has_controls() {
+    fail Invalid { message: "the item or the heading has a control character" }
+  }
+
+  if @headings().has(heading) { fail Invalid { message: "the heading {heading} is taken" } }
+  if row.end < row.start { fail Invalid { message: "the field ends before it starts" } }
+
+  // FHWA's own headings write an item as 043B.
+  item = row.item.trim_start_chars("0").upper_ascii()
+  columns = Columns { start: row.start, end: row.end }
+  var field = Field { item, heading, columns, kind: row.field_kind() }
+  if known_item(item) is some(known) { @assign(edit field, known) }
+  @fields.push(field)
+}
+
+// Decimals of 0 don't make a number by themselves, since people write that for identifiers too.
+fn Row.field_kind(self) -> Kind {
+  places = @decimals else 0
+  match @kind {
+    some(:text) if places > 0 => fail Invalid { message: "text can't have decimals" }
+    some(:text) => :text
+    some(:number) => :number(places)
+    none => if places > 0 { :number(places) } else { :text }
+  }
+}
+
+fn Layout.assign(edit self, edit field: Field, known: KnownItem) {
+  item = copy field.item
+  columns = field.columns
+  if @has_item(item) { fail Invalid { message: "item {item} is listed twice" } }
+  if field.kind is :number(_) {
+    fail Invalid { message: "item {item} is a code, not a number" }
+  }
+
+  if known.width is some(width) and columns.end - columns.start + 1 != width {
+    fail Invalid { message: "item {item} has to be {width.with_noun("column", "columns")} wide" }
+  }
+
+  match known.role {
+    :structure_number => @structure_number = columns
+    :record_type => @record_type = columns
+    :rating(component) => field.kind = :rating(component)
+    :design => {
+      // Item 43 is the material's digit, followed by 43B.
+      design = Columns { start: columns.end - 1, end: columns.end }
+      if @design is some(earlier) and earlier != design {
+        fail Invalid { message: "item 43B has to be the last two columns of item 43" }
+      }
+
+      @design = design
+      field.kind = :design
+    }
+  }
+}
+
+pub fn Layout.has_item(self, item: Str) -> Bool { @fields.any(field => field.item == item) }
+
+pub fn Layout.headings(self) -> List<Text> {
+  var headings: List<Text> = [line_heading]
+  for field in @fields { headings.push(field.heading) }
+  headings.push(suspects_heading)
+  headings
+}

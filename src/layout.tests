@@ -1,0 +1,62 @@
+const header = "item,heading,start,end,decimals,kind\n"
+
+fn refusal(text: Str) -> Text {
+  _ = parse(text) catch e { return e.message }
+  "accepted"
+}
+
+test "a field is a number if it has decimals or says so, and is text otherwise" {
+  layout = parse("{header},a,1,3,,\n,b,4,6,0,\n,c,7,9,2,\n,d,10,12,,number\n,e,1,12,0,text")
+  expect layout.fields.map(field => field.kind) == [:text, :text, :number(2), :number(0), :text]
+  expect layout.fields[2].columns == Columns { start: 7, end: 9 }
+  expect layout.headings() == ["line", "a", "b", "c", "d", "e", "suspect_fields"]
+}
+
+test "a table from a spreadsheet may have its own order, capitals, blanks and notes" {
+  layout = parse("\u{feff}Heading, Start, End, Decimals, Item, Note\r\nspan, 2, 6, 1, 048, m\r\n")
+  columns = Columns { start: 2, end: 6 }
+  expect layout.fields == [Field { item: "48", heading: "span", columns, kind: :number(1) }]
+}
+
+test "items are recognized by their numbers, wherever they are" {
+  design = each("43,type,3,5,,", "043b,type,4,5,0,", "43,type,3,5,,\n43B,design,4,5,,")
+  layout = parse("{header}62,c,1,1,,\n5a,r,2,2,,\n{design}\n8,id,6,9,,")
+  expect layout.fields[0].kind == :rating(:culvert) and layout.fields[2].kind == :design
+  expect layout.record_type == Columns { start: 2, end: 2 }
+  expect layout.design == Columns { start: 4, end: 5 }
+  expect layout.structure_number == Columns { start: 6, end: 9 }
+}
+
+test "a mistake in a row is refused with its line" {
+  (row, message) = each(
+    (",,1,2,,", "the heading is blank"),
+    (",a\tb,1,2,,", "the item or the heading has a control character"),
+    (",type,1,2,,", "the heading type is taken"),
+    (",line,1,2,,", "the heading line is taken"),
+    (",a,3,2,,", "the field ends before it starts"),
+    (",a,1,2,1,text", "text can't have decimals"),
+    ("8,a,1,2,1,", "item 8 is a code, not a number"),
+    ("58,a,1,2,,", "item 58 has to be 1 column wide"),
+    ("43B,a,1,1,,", "item 43B has to be 2 columns wide"),
+    ("43,a,4,6,,", "item 43 is listed twice"),
+    ("43B,a,1,2,,", "item 43B has to be the last two columns of item 43"),
+  )
+  expect refusal("{header}43,type,1,3,,\n{row}") == "{message}, on line 3"
+}
+
+test "a table that can't be read is refused" {
+  (text, message) = each(
+    ("", "it lists no fields"),
+    ("{header}", "it lists no fields"),
+    ("{header},a,0,2,,", "start: must be 1 or more, on line 2"),
+    ("{header},a,1,x,,", "end: must be a whole number, on line 2"),
+    ("{header},a,1,2,-1,", "decimals: must be from 0 to 255, on line 2"),
+    ("{header},a,1,2,,date", "kind: must be one of the allowed values (text, number), on line 2"),
+    ("{header},a,1,2", "a row has a different number of cells than the header, on line 2"),
+    (
+      "item,heading,start,end,decimal\n,a,1,2,1",
+      "decimals: there's no column with this name (no field matches 'decimal'), on line 2",
+    ),
+  )
+  expect refusal(text) == message
+}
