@@ -27,6 +27,9 @@ pub data Invalid { message: Text }
 pub const line_heading = "line"
 pub const suspects_heading = "suspect_fields"
 
+pub const guide_table: Str = embed "guide_1995.csv"
+const guide_record_length = 432
+
 // One row of the table, as it's written.
 data Row {
   item: Text,
@@ -60,6 +63,10 @@ fn known_item(item: Str) -> KnownItem? {
     "62" => KnownItem { role: :rating(:culvert), width: 1 }
     else => none
   }
+}
+
+pub fn guide() -> Layout {
+  parse(guide_table) catch _ { panic("the built-in table is valid") }
 }
 
 pub fn parse(text: Str) -> Layout {
@@ -152,4 +159,18 @@ pub fn Layout.headings(self) -> List<Text> {
   for field in @fields { headings.push(field.heading) }
   headings.push(suspects_heading)
   headings
+}
+
+pub fn Layout.last_column(self) -> Column {
+  claim every field in @fields { field.columns.end <= result }
+
+  var last: Column = 1
+  for field in @fields { last = max(last, field.columns.end) }
+  last
+}
+
+// A table may describe a whole record of its own, or pick a few fields from the guide's record.
+pub fn Layout.record_lengths(self) -> List<Column> {
+  last = @last_column()
+  if last < guide_record_length { [last, guide_record_length] } else { [last] }
 }

@@ -60,3 +60,27 @@ test "a table that can't be read is refused" {
   )
   expect refusal(text) == message
 }
+
+test "the built-in table has each column up to 389 once, and then the sufficiency rating" {
+  var covered = List<Int>()
+  for field in guide().fields {
+    for column in field.columns.start..=field.columns.end { covered.push(column) }
+  }
+
+  expect covered == List.filled_by(389, at => at + 1) + [429, 430, 431, 432]
+}
+
+test "the built-in table has the type and the ratings where the guide does" {
+  layout = guide()
+  expect layout.design == Columns { start: 203, end: 204 }
+  for at, component in Component.all {
+    rated = layout.fields.filter(field => field.kind == :rating(component))
+    expect rated.map(field => field.columns.start) == [259 + at]
+  }
+}
+
+test "a record ends where its table does, or where the guide's does" {
+  expect guide().record_lengths() == [432]
+  expect parse("{header},a,5,9,,\n,b,1,2,,").record_lengths() == [9, 432]
+  expect parse("{header},a,436,445,,").record_lengths() == [445]
+}
