@@ -1,0 +1,96 @@
+// Converts one line into its cells, and finds what's suspect in each. Nothing is kept between
+// lines.
+import ./layout { Column, Columns, Kind, Layout }
+import ./line { Line }
+import ./measurement { Places }
+import ./ratings { Misfit, Structure }
+
+pub type Problem =
+  | not_a_number
+  | control_character
+  | unreadable_design
+  | unlisted_design
+  | misfit(Misfit)
+
+// `text` is what goes in the CSV.
+pub data Cell { text: Text, problem: Problem? = none }
+
+// Returns a cell for each of the layout's fields, or none if the line is malformed. No length may
+// be less than the layout's last column.
+pub fn read_cells(line: Line, layout: Layout, lengths: [Column]) -> List<Cell>? {
+  claim (result is not none) == lengths.any(length => length == line.length)
+  claim if result is some(cells) {
+    cells.size == layout.fields.size and every at, field in layout.fields {
+      cells[at] == read_cell(line.at(field.columns), field.kind, structure_of(line, layout))
+    }
+  }
+
+  if not lengths.any(length => length == line.length) { return none }
+  structure = structure_of(line, layout)
+  layout.fields.map(field => read_cell(line.at(field.columns), field.kind, structure))
+}
+
+fn structure_of(line: Line, layout: Layout) -> Structure {
+  Structure {
+    design: ratings.design_of(code_at(line, layout.design)),
+    is_route_under: ratings.is_route_under(code_at(line, layout.record_type)),
+  }
+}
+
+// An item that the layout doesn't have reads as a blank one.
+pub fn code_at(line: Line, columns: Columns?) -> Str {
+  if columns is some(known) { unpadded(line.at(known)) } else { "" }
+}
+
+fn unpadded(field: Str) -> Str { field.trim_chars(" ") }
+
+fn read_cell(field: Str, kind: Kind, structure: Structure) -> Cell {
+  // A blank stays blank, whatever kind of field it's in.
+  claim if every byte in field.bytes { byte == ' ' } { result.text == "" }
+
+  // Text loses only the blanks around it, so an identifier keeps its zeros.
+  claim if kind is not :number(_) and not field.trim_chars(" ").has_controls() {
+    result.text == field.trim_chars(" ")
+  }
+
+  // A number converts exactly, and anything else in its place is left out.
+  claim if kind is :number(places) {
+    if measurement.is_number(field) {
+      units = value_of_digits(field.trim_start_chars(" ").bytes, 10)
+      measurement.denotes(result.text.bytes, units, places) and result.problem is none
+    } else {
+      result.text == ""
+    }
+  }
+
+  // A rating is suspect exactly when it doesn't fit.
+  claim if kind is :rating(component) {
+    (result.problem is none) == ratings.fits(structure, component, field.trim_chars(" "))
+  }
+
+  // Nothing that was written is dropped silently.
+  claim if result.text == "" and field.trim_chars(" ") != "" { result.problem is not none }
+
+  text = unpadded(field)
+  problem: Problem? = match kind {
+    :number(places) => return read_number(field, places)
+    :text => none
+    :design => design_problem(field)
+    :rating(component) => ratings.misfit(structure, component, text).map(why => Problem.misfit(why))
+  }
+
+  if text.has_controls() { return Cell { text: "", problem: :control_character } }
+  Cell { text, problem }
+}
+
+fn read_number(field: Str, places: Places) -> Cell {
+  if measurement.restore_point(field, places) is some(text) { return Cell { text } }
+  Cell { text: "", problem: if unpadded(field).is_empty() { none } else { :not_a_number } }
+}
+
+// The field is item 43B, or item 43, which ends with it.
+fn design_problem(field: Str) -> Problem? {
+  code = field.last_bytes(2)
+  if ratings.design_of(code) is none { return :unreadable_design }
+  if ratings.is_listed_design(code) { none } else { :unlisted_design }
+}
