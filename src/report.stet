@@ -1,0 +1,80 @@
+// Words the report. Each finding is one line that stands alone, so the report can be searched.
+import json
+import ./layout { Column, Columns, Field, Layout }
+import ./line { Line }
+import ./record { Cell, Problem }
+
+// `suspect` counts the converted records that have a finding.
+pub data Totals { converted: Int = 0, suspect: Int = 0, malformed: Int = 0 }
+
+pub fn Totals.lines(self) -> Int { @converted + @malformed }
+pub fn Totals.is_clean(self) -> Bool { @suspect == 0 and @malformed == 0 }
+
+pub fn Totals.summary(self) -> Text {
+  lines = @lines().with_noun("line", "lines")
+  converted = "{@converted.with_commas()} converted ({@suspect.with_commas()} suspect)"
+  "{lines} read: {converted}, {@malformed.with_commas()} malformed"
+}
+
+pub fn malformed(line_number: Int, line: Line, lengths: [Column]) -> Text {
+  found = line.length.with_noun("column", "columns")
+  expected = lengths.map(length => "{length}").join(" or ")
+  "line {line_number}: malformed, not converted: it has {found}, but a record has {expected}"
+}
+
+pub fn findings(line_number: Int, line: Line, layout: Layout, cells: [Cell]) -> List<Text> {
+  require cells.size == layout.fields.size
+  claim result.size == cells.count(cell => cell.problem is not none)
+
+  var found = List<Text>()
+  for at, cell in cells {
+    if cell.problem is some(problem) {
+      field = layout.fields[at]
+      place = "{record_name(line_number, line, layout)}: {field_name(field)}"
+      found.push("{place} is {contents(line.at(field.columns))}, but {expectation(problem)}")
+    }
+  }
+
+  found
+}
+
+fn record_name(line_number: Int, line: Line, layout: Layout) -> Text {
+  number = record.code_at(line, layout.structure_number)
+  if number.is_empty() { return "line {line_number}" }
+  "line {line_number}, structure {quoted(number)}"
+}
+
+fn field_name(field: Field) -> Text {
+  Columns { start, end } = field.columns
+  columns = if start == end { "column {start}" } else { "columns {start}-{end}" }
+  item = if field.item.is_empty() { "" } else { "item {field.item}, " }
+  "{field.heading} ({item}{columns})"
+}
+
+fn contents(field: Str) -> Text {
+  if field.trim_chars(" ").is_empty() { "blank" } else { quoted(field) }
+}
+
+// Escapes whatever could end the quotes, break the report's line or act on a terminal.
+fn quoted(text: Str) -> Text {
+  var escaped = ""
+  for char in json.quote(text).chars {
+    if char.is_unsafe_to_print() {
+      escaped += "\\u{Int(char).hex(4)}"
+    } else {
+      escaped.push_char(char)
+    }
+  }
+
+  escaped
+}
+
+fn expectation(problem: Problem) -> Text {
+  match problem {
+    :not_a_number => "a number should be right-aligned digits; its cell is left empty"
+    :control_character => "a field shouldn't have control characters; its cell is left empty"
+    :unreadable_design => "a type should be 00 to 22; the ratings can't be checked against it"
+    :unlisted_design => "a type should be 00 to 22; it's taken not to be a culvert"
+    :misfit(misfit) => misfit.message
+  }
+}

@@ -1,0 +1,43 @@
+const small_table = """
+  item,heading,start,end,decimals
+  8,id,1,3,
+  43B,type,4,5,
+  62,culvert,6,6,
+  ,depth,7,8,1
+  """
+
+fn findings_for(text: Str) -> List<Text> {
+  (line, small) = (Line(text), layout.parse(small_table))
+  cells = record.read_cells(line, small, [8]) else panic("the line has 8 columns")
+  findings(12, line, small, cells)
+}
+
+test "a finding names its record and its field, and says what was expected" {
+  expect findings_for("00719715").is_empty()
+  expect findings_for("00719 1 ") == [
+    `line 12, structure "007": culvert (item 62, column 6) is blank, but a culvert should have a rating from 0 to 9`,
+    `line 12, structure "007": depth (columns 7-8) is "1 ", but a number should be right-aligned digits; its cell is left empty`,
+  ]
+}
+
+test "a record with no structure number is named by its line" {
+  expect findings_for("   02715") == [
+    `line 12: culvert (item 62, column 6) is "7", but a structure that isn't a culvert should have N`,
+  ]
+}
+
+test "a record can't put control characters in the report" {
+  [finding] = findings_for("\u{1b}\r\u{9b}19715") else panic("only the id is suspect")
+  expect finding.starts_with(`line 12, structure "\u001b\r\u009b": id (item 8, columns 1-3)`)
+  expect not finding.has_controls()
+}
+
+test "a malformed line is reported with its length" {
+  expect malformed(3, Line("x"), [8, 432])
+    == "line 3: malformed, not converted: it has 1 column, but a record has 8 or 432"
+}
+
+test "the summary accounts for every line" {
+  expect Totals { converted: 1200, suspect: 3, malformed: 2 }.summary()
+    == "1,202 lines read: 1,200 converted (3 suspect), 2 malformed"
+}
