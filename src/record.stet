@@ -94,3 +94,20 @@ fn design_problem(field: Str) -> Problem? {
   if ratings.design_of(code) is none { return :unreadable_design }
   if ratings.is_listed_design(code) { none } else { :unlisted_design }
 }
+
+// Returns the row that goes under `Layout.headings`. Its last cell names the suspect fields, which
+// also tells a cell that was left empty from one that was blank.
+pub fn csv_row(line_number: Int, layout: Layout, take cells: List<Cell>) -> List<Text> {
+  require cells.size == layout.fields.size
+  claim result.size == layout.fields.size + 2
+  claim every at, cell in old cells { result[at + 1] == cell.text }
+
+  var row: List<Text> = ["{line_number}"], suspects = List<Text>()
+  for at, cell in take cells {
+    if cell.problem is not none { suspects.push(layout.fields[at].heading) }
+    row.push(take cell.text)
+  }
+
+  row.push(suspects.join(";"))
+  row
+}
