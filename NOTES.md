@@ -17,3 +17,14 @@
 4. A blank never becomes zero.
 5. A malformed line is reported, and changes nothing about the lines after it.
 6. No line vanishes: each one becomes a row, or is reported as malformed.
+
+## Other rules
+- An empty line is malformed. An empty file gives just the headings, and exits with 0.
+- Lines end in LF or CR LF, and a UTF-8 byte-order mark is dropped. The CSV is UTF-8, with LF.
+- A lower-case n isn't N.
+- A field with a control character, such as a tab, is reported, and its cell is left empty.
+- A layout's fields may overlap. Its headings must differ, and can't be `line` or `suspect_fields`.
+- A layout's items match without regard to case or leading zeros, so 043b is 43B.
+- A layout is refused if it lists item 5A, 8, 43, 43B or one of 58 to 62 twice or as a number, or
+  gives one of them other than 8 a width that isn't the guide's.
+- A note in the report doesn't change the exit code.

@@ -3,7 +3,7 @@ import csv
 import ./measurement { Places }
 import ./ratings { Component }
 
-pub type Column = Size where it >= 1, "must be 1 or more"
+pub type Column = Int where it >= 1, "must be 1 or more"
 
 // Counted from 1, with both ends included, as the guide does.
 pub data Columns { start: Column, end: Column } where start <= end

@@ -14,10 +14,13 @@ const exit_trouble: u8 = 2
 // Converts fixed-width National Bridge Inventory records to CSV on standard output, and reports
 // suspect records on standard error. Exits with 1 if there are any, and with 2 if it can't finish.
 data Options {
-  file: cli.FileOrDash?,  // the records; standard input if left out
+  file: cli.FileOrDash?,   // the records; standard input if left out
+  layout: cli.File?,       // use this table of columns and decimals, in place of the built-in one
+  record_length: Column?,  // the number of columns in every record
+  print_layout: Bool,      // print the built-in table, to start your own from
 }
 
-Options is cli.Cli { file as "FILE" }
+Options is cli.Cli { file as "FILE", layout as "--layout TABLE" }
 
 // A run that couldn't finish.
 type Trouble { message: Text }
@@ -35,10 +38,39 @@ fn main() -> u8 {
 }
 
 fn run(options: Options) -> u8 {
-  chosen = layout.guide()
-  totals = convert(io.reader_or_stdin(options.file?.path()), chosen, chosen.record_lengths())
-  write_report(totals.summary())
+  if options.print_layout {
+    io.with_stdout(add => add(layout.guide_table))
+    return 0
+  }
+
+  chosen = if options.layout is some(file) { read_layout(file) } else { layout.guide() }
+  lengths = record_lengths(chosen, options.record_length)
+  totals = convert(io.reader_or_stdin(options.file?.path()), chosen, lengths)
+  write_report((report.notes(chosen, totals) + [totals.summary()]).join("\n"))
   if totals.is_clean() { 0 } else { exit_findings }
+}
+
+fn read_layout(file: cli.File) -> Layout {
+  layout.parse(io.read_text(file.path())) catch layout.Invalid(invalid) {
+    fail Trouble { message: "can't use the layout: {invalid.message}" }
+  }
+}
+
+fn record_lengths(chosen: Layout, requested: Column?) -> List<Column> {
+  // No field reaches past the end of a line that's accepted.
+  claim if succeeds {
+    every length in result {
+      every field in chosen.fields { field.columns.end <= length }
+    }
+  }
+
+  length = requested else return chosen.record_lengths()
+  last = chosen.last_column()
+  if length < last {
+    fail Trouble { message: "--record-length is {length}, but the layout reaches column {last}" }
+  }
+
+  [length]
 }
 
 fn convert(take input: io.Reader, chosen: Layout, lengths: [Column]) -> Totals {

@@ -1,5 +1,5 @@
 // These tests run the real main on a simulated machine.
-import server/scenarios { CommandResult, run_command, start_command }
+import server/scenarios { CommandResult, run_command, start_command, write_file }
 
 // Returns a record that's blank but for these values, each at its column.
 fn record_with(values: [(Int, Str)]) -> Text {
@@ -113,6 +113,8 @@ test "a file's rows and findings match a model of the spec" (samples: List<Sampl
     input += "\n"
   }
 
+  if rows.is_empty() and not samples.is_empty() { reported.push("note: if this file's records") }
+
   with_tool(() => {
     ran = run_command("", input: input)
     expect ran.exit_code == if reported.is_empty() { 0 } else { 1 }
@@ -152,5 +154,73 @@ test "a reader that goes away ends the tool with 141" with scenarios {
     process = start_command("in")
     process.close_output()
     expect process.wait_for_exit(1m) == 141
+  })
+}
+
+const table_header = "item,heading,start,end,decimals\n"
+
+test "the user's table sets the columns and decimals, and the checks follow it" with scenarios {
+  with_tool(() => {
+    ratings = "62,cul,1,1,\n60,sub,2,2,\n59,sup,3,3,\n58,deck,4,4,\n"
+    write_file("table", "{table_header}{ratings}43,type,5,7,0\n8,id,8,10,0\n,depth,11,14,3\n")
+    expect run_command("--layout table", input: "7NNN1190070250\n7NN5019008    \n")
+      == CommandResult {
+        exit_code: 1,
+        stdout: """
+          line,cul,sub,sup,deck,type,id,depth,suspect_fields
+          1,7,N,N,N,119,007,0.250,
+          2,7,N,N,5,019,008,,deck
+
+          """,
+        stderr: """
+          line 2, structure "008": deck (item 58, column 4) is "5", but a culvert should have N
+          2 lines read: 2 converted (1 suspect), 0 malformed
+
+          """,
+      }
+  })
+}
+
+test "a table may pick a few fields, and the report says what went unchecked" with scenarios {
+  with_tool(() => {
+    write_file("table", "{table_header}49,length,223,228,1\n58,deck,259,259,\n")
+    expect run_command("in --layout table") == CommandResult {
+      stdout: "line,length,deck,suspect_fields\n1,35.5,7,\n",
+      stderr: """
+        note: ratings weren't fully checked, as the layout lacks item 43B, 59, 60, 62
+        1 line read: 1 converted (0 suspect), 0 malformed
+
+        """,
+    }
+  })
+}
+
+test "the printed layout is the built-in one" with scenarios {
+  with_tool(() => {
+    write_file("table", run_command("--print-layout").stdout)
+    expect run_command("in --layout table") == run_command("in")
+  })
+}
+
+test "a longer record needs its length to be given" with scenarios {
+  with_tool(() => {
+    long = structure("02", "7658N").pad_end(445, '0')
+    refused = run_command("", input: long)
+    expect refused.exit_code == 1 and refused.stderr.contains("give it with --record-length")
+    expect run_command("--record-length 445", input: long) == run_command("in")
+    expect run_command("in --record-length 445").exit_code == 1
+  })
+}
+
+test "a bad table or length stops the run before any output" with scenarios {
+  (arguments, message) = each(
+    ("--layout table", "can't use the layout: the field ends before it starts, on line 2"),
+    ("--layout x", "\"x\": no such file or folder"),
+    ("--record-length 431", "--record-length is 431, but the layout reaches column 432"),
+  )
+  with_tool(() => {
+    write_file("table", "{table_header},a,2,1,\n")
+    expect run_command("in {arguments}")
+      == CommandResult { exit_code: 2, stderr: "nbi: {message}\n" }
   })
 }

@@ -16,6 +16,28 @@ pub fn Totals.summary(self) -> Text {
   "{lines} read: {converted}, {@malformed.with_commas()} malformed"
 }
 
+const checked_items: List<Text> = ["43B", "58", "59", "60", "62"]
+
+// Remarks on the run as a whole, so that a report with no findings can't be mistaken for a pass.
+pub fn notes(layout: Layout, totals: Totals) -> List<Text> {
+  var remarks = List<Text>()
+  missing = checked_items.filter(item => {
+    if item == "43B" { layout.design is none } else { not layout.has_item(item) }
+  })
+
+  if not missing.is_empty() {
+    remarks.push(
+      "note: ratings weren't fully checked, as the layout lacks item {missing.join(", ")}"
+    )
+  }
+
+  if totals.converted == 0 and totals.malformed > 0 {
+    remarks.push("note: if this file's records have another length, give it with --record-length")
+  }
+
+  remarks
+}
+
 pub fn malformed(line_number: Int, line: Line, lengths: [Column]) -> Text {
   found = line.length.with_noun("column", "columns")
   expected = lengths.map(length => "{length}").join(" or ")
