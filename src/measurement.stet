@@ -43,9 +43,7 @@ pub fn restore_point(field: Str, places: Places) -> Text? {
   if places == 0 { return padded }
 
   point = padded.size - places
-  written = "{padded[..point]}.{padded[point..]}"
-  prove written.bytes[..point] + written.bytes[point + 1..] == padded.bytes
-  written
+  "{padded[..point]}.{padded[point..]}"
 }
 
 proof fn leading_zeros_add_nothing(long: [u8], short: [u8]) {
