@@ -34,11 +34,17 @@ pub fn design_of(code: Str) -> Design? {
 }
 
 pub fn is_listed_design(code: Str) -> Bool {
+  claim result == (code.bytes is ['0' | '1', '0'..='9'] | ['2', '0'..='2'])
+
   design_number(code) is some(number) and number <= last_design_code
 }
 
 // Reads item 5A, which is 1 for the route on a structure, and 2 or a letter for one under it.
-pub fn is_route_under(record_type: Str) -> Bool { record_type.bytes is ['2' | 'A'..='Z'] }
+pub fn is_route_under(record_type: Str) -> Bool {
+  claim result == (record_type == "2" or (record_type.size == 1 and 'A' <= record_type[0] <= 'Z'))
+
+  record_type.bytes is ['2' | 'A'..='Z']
+}
 
 spec fn is_graded(rating: Str) -> Bool { rating.size == 1 and '0' <= rating[0] <= '9' }
 
@@ -57,6 +63,17 @@ pub spec fn fits(structure: Structure, component: Component, rating: Str) -> Boo
 // Returns what's wrong with a rating, which is empty if its field is blank.
 pub fn misfit(structure: Structure, component: Component, rating: Str) -> Misfit? {
   claim (result is none) == fits(structure, component, rating)
+
+  // The report's advice is right: it names the structure's own type, and asks for what would fit.
+  claim if result is some(why) {
+    match why {
+      :culvert_needs_n => structure.design is some(:culvert) and fits(structure, component, "N")
+      :culvert_needs_digit => structure.design is some(:culvert) and fits(structure, component, "0")
+      :other_needs_n => structure.design is some(:other) and fits(structure, component, "N")
+      :other_needs_digit => structure.design is some(:other) and fits(structure, component, "0")
+      :not_a_rating => fits(structure, component, "N") and fits(structure, component, "0")
+    }
+  }
 
   if structure.is_route_under and rating.is_empty() { return none }
   is_digit = rating.bytes is ['0'..='9']
@@ -84,4 +101,13 @@ pub proof fn passes_as_exactly_one_kind(design: Design, deck: Str, culvert: Str)
   claim if misfit(structure, :deck, deck) is none and misfit(structure, :culvert, culvert) is none {
     is_graded(deck) != is_graded(culvert)
   }
+}
+
+// Another harm would be a rating that's missing from a structure's own record, and passes. That
+// record's type is 1, and a type that's blank, lower case or another digit is no excuse either.
+pub proof fn missing_rating_is_caught(record_type: Str, design: Design?, component: Component) {
+  require record_type != "2", not record_type.bytes.any(byte => byte is 'A'..='Z')
+
+  spec structure = Structure { design, is_route_under: is_route_under(record_type) }
+  claim misfit(structure, component, "") is not none
 }

@@ -39,6 +39,16 @@ test "a route under a structure needs no ratings, but those it has must fit" {
   expect misfits("02", " 777N", each("1", "", "3", "a"))[0] == :other_needs_digit
 }
 
+test "of all the one-byte record types, only 2 and A to Z may leave their ratings blank" {
+  var excused = ""
+  for byte in 0..=255 {
+    record_type = Text.from_latin1([u8(byte)])
+    if misfits("02", "     ", record_type).has(none) { excused += record_type }
+  }
+
+  expect excused == "2ABCDEFGHIJKLMNOPQRSTUVWXYZ"
+}
+
 test "the guide lists the types 00 to 22" {
   expect is_listed_design(each("00", "19", "22"))
   expect not is_listed_design(each("23", "", "2", "-1"))
