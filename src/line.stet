@@ -2,20 +2,68 @@
 import ./layout { Columns }
 
 pub type Line { text: Text, pub readonly length: Int }
+  claim @length == utf8_chars(@text).size
+
+// The line's characters, as code points. Column 1 is at index 0.
+pub spec fn Line.characters(self) -> [Int] {
+  claim result.size == @length
+
+  utf8_chars(@text)
+}
+
+// The characters in these columns, or none at all if the line doesn't reach their end.
+pub spec fn Line.written_in(self, columns: Columns) -> [Int] {
+  if columns.end <= @length { @characters()[columns.start - 1..columns.end] } else { [] }
+}
 
 // Older files are in Latin-1, so that's how a line that isn't UTF-8 is read.
 pub fn Line.new(bytes: [u8]) -> Line {
+  claim if is_utf8(bytes) { result.characters() == utf8_chars(bytes) }
+
+  // Text.from_latin1 promises nothing about its characters, so this one can't be proved.
+  tested claim if not is_utf8(bytes) { result.characters() == bytes.map(byte => Int(byte)) }
+
   text: Text = if bytes.utf8() is some(valid) { valid } else { Text.from_latin1(bytes) }
   length = text.char_count()
+  proof utf8_chars_size(text)
   Line { text, length }
 }
 
 // Returns what's in these columns, which have to be inside the line, with its blanks.
 pub fn Line.at(self, columns: Columns) -> Str {
   require columns.end <= @length
+  claim utf8_chars(result) == @written_in(columns)
 
-  if @length == @text.size { return @text[columns.start - 1..columns.end] }
-  @text[@text.first_chars(columns.start - 1).size..@text.first_chars(columns.end).size]
+  proof utf8_chars_size(@text)
+  if @length == @text.size {
+    proof one_byte_each(@text, columns.start - 1)
+    proof one_byte_each(@text, columns.end)
+    proof characters_between(@text, columns.start - 1, columns.end)
+    return @text[columns.start - 1..columns.end]
+  }
+
+  from = @text.first_chars(columns.start - 1).size
+  to = @text.first_chars(columns.end).size
+  proof characters_between(@text, from, to)
+  @text[from..to]
+}
+
+proof fn one_byte_each(text: [u8], at: Int) {
+  require text.char_count() == text.size, 0 <= at <= text.size
+  claim text.is_boundary(at) and text[..at].char_count() == at
+
+  if at < text.size { one_byte_each(text[..text.size - 1], at) }
+}
+
+proof fn characters_between(text: [u8], from: Int, to: Int) {
+  require is_utf8(text), text.is_boundary(from), text.is_boundary(to), from <= to
+  claim utf8_chars(text[from..to])
+    == utf8_chars(text)[text[..from].char_count()..text[..to].char_count()]
+
+  utf8_chars_cut(text, to)
+  utf8_chars_cut(text[..to], from)
+  utf8_chars_size(text[..to])
+  utf8_chars_size(text[..from])
 }
 
 test "columns count from 1, and include both ends" {
@@ -30,4 +78,12 @@ test "an accented letter takes one column, in UTF-8 or in Latin-1" {
   expect line.length == 6
   expect line.at(Columns { start: 3, end: 4 }) == "ÑO"
   expect line.at(Columns { start: 5, end: 6 }) == "12"
+}
+
+test "in Latin-1, every byte is one column with the character of that number" {
+  line = Line(List.filled_by(256, byte => u8(byte)))
+  expect line.length == 256
+  for column in 1..=256 {
+    expect line.at(Columns { start: column, end: column }).char_list() == [Char(u8(column - 1))]
+  }
 }
