@@ -14,11 +14,51 @@ pub type Kind = text | number(Places) | rating(Component) | design
 pub data Field { item: Text, heading: Text, columns: Columns, kind: Kind }
 
 // Each optional gives the columns of an item that the checks or the report need, if there is one.
-pub data Layout {
-  fields: List<Field> = [],
-  structure_number: Columns? = none,
-  record_type: Columns? = none,
-  design: Columns? = none,
+pub type Layout {
+  pub readonly fields: List<Field> = [],
+  pub readonly structure_number: Columns? = none,
+  pub readonly record_type: Columns? = none,
+  pub readonly design: Columns? = none,
+}
+  claim every field in @fields { suits_its_item(field) }
+  claim locates(@fields, "8", @structure_number)
+  claim locates(@fields, "5A", @record_type)
+  claim locates_design(@fields, @design)
+
+pub spec fn Columns.width(self) -> Int { @end - @start + 1 }
+
+// Items 58 to 62 are checked as the ratings that they are, and 43 and 43B as the type. No other
+// item is, and the structure number is never read as a number, which would lose its zeros.
+pub spec fn suits_its_item(field: Field) -> Bool {
+  (kind, width) = (field.kind, field.columns.width())
+  match field.item {
+    "8" => kind is :text
+    "5A" => kind is :text and width == 1
+    "43" => kind is :design and width == 3
+    "43B" => kind is :design and width == 2
+    "58" => kind is :rating(:deck) and width == 1
+    "59" => kind is :rating(:superstructure) and width == 1
+    "60" => kind is :rating(:substructure) and width == 1
+    "61" => kind is :rating(:channel) and width == 1
+    "62" => kind is :rating(:culvert) and width == 1
+    else => kind is :text | :number(_)
+  }
+}
+
+// True if `columns` are those of this item's field, or are none because it has no field.
+pub spec fn locates(fields: [Field], item: Str, columns: Columns?) -> Bool {
+  (columns is none or any field in fields { field.item == item }) and every field in fields {
+    if field.item == item { columns == field.columns }
+  }
+}
+
+// The same for the type, which is the last two columns of item 43 or 43B.
+pub spec fn locates_design(fields: [Field], design: Columns?) -> Bool {
+  (design is none or any field in fields { field.kind is :design }) and every field in fields {
+    if field.kind is :design {
+      design is some(columns) and columns.width() == 2 and columns.end == field.columns.end
+    }
+  }
 }
 
 pub data Invalid { message: Text }
@@ -95,6 +135,11 @@ fn read_rows(text: Str) -> Layout {
 }
 
 fn Layout.add(edit self, row: Row) {
+  // A row that's accepted adds one field, with the heading, columns and decimals that it gives.
+  claim if succeeds {
+    @fields.last() is some(added) and @fields == old @fields + [added] and describes(row, added)
+  }
+
   heading = row.heading
   if heading.is_empty() { fail Invalid { message: "the heading is blank" } }
   if heading.has_controls() or row.item.has_controls() {
@@ -107,9 +152,18 @@ fn Layout.add(edit self, row: Row) {
   // FHWA's own headings write an item as 043B.
   item = row.item.trim_start_chars("0").upper_ascii()
   columns = Columns { start: row.start, end: row.end }
-  var field = Field { item, heading, columns, kind: row.field_kind() }
-  if known_item(item) is some(known) { @assign(edit field, known) }
-  @fields.push(field)
+  field = Field { item, heading, columns, kind: row.field_kind() }
+  if known_item(item) is some(known) { @add_known(field, known) } else { @fields.push(field) }
+}
+
+spec fn describes(row: Row, field: Field) -> Bool {
+  places = row.decimals else 0
+  is_number = places > 0 or row.kind is some(:number)
+  field.heading == row.heading
+    and field.item == row.item.trim_start_chars("0").upper_ascii()
+    and field.columns.start == row.start
+    and field.columns.end == row.end
+    and if is_number { field.kind == :number(places) } else { field.kind is not :number(_) }
 }
 
 // Decimals of 0 don't make a number by themselves, since people write that for identifiers too.
@@ -123,7 +177,9 @@ fn Row.field_kind(self) -> Kind {
   }
 }
 
-fn Layout.assign(edit self, edit field: Field, known: KnownItem) {
+fn Layout.add_known(edit self, take field: Field, known: KnownItem) {
+  proved require known_item(field.item) == known, field.kind is :text | :number(_)
+
   item = copy field.item
   columns = field.columns
   if @has_item(item) { fail Invalid { message: "item {item} is listed twice" } }
@@ -150,11 +206,16 @@ fn Layout.assign(edit self, edit field: Field, known: KnownItem) {
       field.kind = :design
     }
   }
+
+  @fields.push(field)
 }
 
 pub fn Layout.has_item(self, item: Str) -> Bool { @fields.any(field => field.item == item) }
 
 pub fn Layout.headings(self) -> List<Text> {
+  claim result.size == @fields.size + 2
+  claim every at, field in @fields { result[at + 1] == field.heading }
+
   var headings: List<Text> = [line_heading]
   for field in @fields { headings.push(field.heading) }
   headings.push(suspects_heading)
