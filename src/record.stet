@@ -1,6 +1,8 @@
 // Converts one line into its cells, and finds what's suspect in each. Nothing is kept between
 // lines.
-import ./layout { Column, Columns, Kind, Layout }
+part proofs/record
+
+import ./layout { Column, Columns, Field, Kind, Layout, suits_its_item }
 import ./line { Line }
 import ./measurement { Places }
 import ./ratings { Misfit, Structure }
@@ -15,6 +17,28 @@ pub type Problem =
 // `text` is what goes in the CSV.
 pub data Cell { text: Text, problem: Problem? = none }
 
+// The characters in an item's columns. There are none if the layout lacks the item.
+pub spec fn code_in(line: Line, columns: Columns?) -> [Int] {
+  if columns is some(known) { line.written_in(known) } else { [] }
+}
+
+// README.md's table of ratings, in terms of the line's own characters. It shares nothing with the
+// code, so that a slip in finding the type or the record type can't change it too.
+pub spec fn is_mismatch(line: Line, layout: Layout, field: Field) -> Bool {
+  opaque
+  (mark, design) = (line.written_in(field.columns), code_in(line, layout.design))
+  if mark is [' '] and code_in(line, layout.record_type) is ['2' | 'A'..='Z'] { return false }
+  if field.item == "61" or design is not ['0'..='9', '0'..='9'] {
+    return mark is not ['0'..='9' | 'N']
+  }
+
+  if design is ['1', '9'] {
+    if field.item == "62" { mark is not ['0'..='9'] } else { mark is not ['N'] }
+  } else {
+    if field.item == "62" { mark is not ['N'] } else { mark is not ['0'..='9'] }
+  }
+}
+
 // Returns a cell for each of the layout's fields, or none if the line is malformed. No length may
 // be less than the layout's last column.
 pub fn read_cells(line: Line, layout: Layout, lengths: [Column]) -> List<Cell>? {
@@ -25,12 +49,34 @@ pub fn read_cells(line: Line, layout: Layout, lengths: [Column]) -> List<Cell>? 
     }
   }
 
+  // A rating is suspect exactly when the characters in the line make it a mismatch.
+  claim if result is some(cells) {
+    every at, field in layout.fields {
+      if field.item is "58" | "59" | "60" | "61" | "62" {
+        (cells[at].problem is not none) == is_mismatch(line, layout, field)
+      }
+    }
+  }
+
   if not lengths.any(length => length == line.length) { return none }
   structure = structure_of(line, layout)
-  layout.fields.map(field => read_cell(line.at(field.columns), field.kind, structure))
+  layout.fields.map(field => {
+    written = line.at(field.columns)
+    proof fits_unless_mismatch(line, layout, field, written, structure)
+    read_cell(written, field.kind, structure)
+  })
+}
+
+spec fn is_structure_in(line: Line, layout: Layout, structure: Structure) -> Bool {
+  design = code_in(line, layout.design)
+  (structure.design is some(:culvert)) == (design is ['1', '9'])
+    and (structure.design is not none) == (design is ['0'..='9', '0'..='9'])
+    and structure.is_route_under == (code_in(line, layout.record_type) is ['2' | 'A'..='Z'])
 }
 
 fn structure_of(line: Line, layout: Layout) -> Structure {
+  claim is_structure_in(line, layout, result)
+
   Structure {
     design: ratings.design_of(code_at(line, layout.design)),
     is_route_under: ratings.is_route_under(code_at(line, layout.record_type)),
@@ -39,7 +85,11 @@ fn structure_of(line: Line, layout: Layout) -> Structure {
 
 // An item that the layout doesn't have reads as a blank one.
 pub fn code_at(line: Line, columns: Columns?) -> Str {
-  if columns is some(known) { unpadded(line.at(known)) } else { "" }
+  known = columns else return ""
+  field = line.at(known)
+  proof one_character(field)
+  proof two_characters(field)
+  unpadded(field)
 }
 
 fn unpadded(field: Str) -> Str { field.trim_chars(" ") }
