@@ -17,6 +17,34 @@ pub type Problem =
 // `text` is what goes in the CSV.
 pub data Cell { text: Text, problem: Problem? = none }
 
+// True if `cell` is right for a field that holds `written`.
+pub spec fn converts(written: Str, kind: Kind, cell: Cell) -> Bool {
+  opaque
+  text = written.trim_chars(" ")
+  is_blank = every byte in written.bytes { byte == ' ' }
+
+  // A blank stays blank, whatever kind of field it's in.
+  if is_blank and cell.text != "" { return false }
+
+  // A number converts exactly, and anything else in its place is left out, and is suspect.
+  if kind is :number(places) {
+    if not measurement.is_number(written) {
+      return cell.text == "" and (cell.problem is none) == is_blank
+    }
+
+    units = value_of_digits(written.trim_start_chars(" ").bytes, 10)
+    return measurement.denotes(cell.text.bytes, units, places) and cell.problem is none
+  }
+
+  // Text loses only the blanks around it, so an identifier keeps its zeros. Nothing that was
+  // written is dropped silently.
+  if text.has_controls() {
+    return cell.text == "" and cell.problem is some(:control_character)
+  }
+
+  cell.text == text and (kind is not :text or cell.problem is none)
+}
+
 // The characters in an item's columns. There are none if the layout lacks the item.
 pub spec fn code_in(line: Line, columns: Columns?) -> [Int] {
   if columns is some(known) { line.written_in(known) } else { [] }
@@ -39,6 +67,8 @@ pub spec fn is_mismatch(line: Line, layout: Layout, field: Field) -> Bool {
   }
 }
 
+pub spec fn is_listed(design: [Int]) -> Bool { design is ['0' | '1', '0'..='9'] | ['2', '0'..='2'] }
+
 // Returns a cell for each of the layout's fields, or none if the line is malformed. No length may
 // be less than the layout's last column.
 pub fn read_cells(line: Line, layout: Layout, lengths: [Column]) -> List<Cell>? {
@@ -46,6 +76,25 @@ pub fn read_cells(line: Line, layout: Layout, lengths: [Column]) -> List<Cell>? 
   claim if result is some(cells) {
     cells.size == layout.fields.size and every at, field in layout.fields {
       cells[at] == read_cell(line.at(field.columns), field.kind, structure_of(line, layout))
+    }
+  }
+
+  // Each cell comes from the characters in its field's own columns.
+  claim if result is some(cells) {
+    every at, field in layout.fields {
+      any written: Text {
+        utf8_chars(written) == line.written_in(field.columns)
+          and converts(written, field.kind, cells[at])
+      }
+    }
+  }
+
+  // A type passes only if it's 00 to 22, so ratings can't go unchecked for want of one.
+  claim if result is some(cells) {
+    every at, field in layout.fields {
+      if field.item is "43" | "43B" and cells[at].problem is not some(:control_character) {
+        (cells[at].problem is none) == is_listed(code_in(line, layout.design))
+      }
     }
   }
 
@@ -95,31 +144,16 @@ pub fn code_at(line: Line, columns: Columns?) -> Str {
 fn unpadded(field: Str) -> Str { field.trim_chars(" ") }
 
 fn read_cell(field: Str, kind: Kind, structure: Structure) -> Cell {
-  // A blank stays blank, whatever kind of field it's in.
-  claim if every byte in field.bytes { byte == ' ' } { result.text == "" }
-
-  // Text loses only the blanks around it, so an identifier keeps its zeros.
-  claim if kind is not :number(_) and not field.trim_chars(" ").has_controls() {
-    result.text == field.trim_chars(" ")
-  }
-
-  // A number converts exactly, and anything else in its place is left out.
-  claim if kind is :number(places) {
-    if measurement.is_number(field) {
-      units = value_of_digits(field.trim_start_chars(" ").bytes, 10)
-      measurement.denotes(result.text.bytes, units, places) and result.problem is none
-    } else {
-      result.text == ""
-    }
-  }
+  claim converts(field, kind, result)
 
   // A rating is suspect exactly when it doesn't fit.
   claim if kind is :rating(component) {
     (result.problem is none) == ratings.fits(structure, component, field.trim_chars(" "))
   }
 
-  // Nothing that was written is dropped silently.
-  claim if result.text == "" and field.trim_chars(" ") != "" { result.problem is not none }
+  claim if kind is :design and result.problem is not some(:control_character) {
+    (result.problem is none) == is_listed(utf8_chars(field).last_items(2))
+  }
 
   text = unpadded(field)
   problem: Problem? = match kind {
@@ -140,7 +174,14 @@ fn read_number(field: Str, places: Places) -> Cell {
 
 // The field is item 43B, or item 43, which ends with it.
 fn design_problem(field: Str) -> Problem? {
+  claim (result is none) == is_listed(utf8_chars(field).last_items(2))
+
   code = field.last_bytes(2)
+  proof last_character(field)
+  proof if field.size > 0 and field[field.size - 1] < 128 {
+    last_character(field[..field.size - 1])
+  }
+
   if ratings.design_of(code) is none { return :unreadable_design }
   if ratings.is_listed_design(code) { none } else { :unlisted_design }
 }

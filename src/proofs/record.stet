@@ -37,3 +37,23 @@ proof fn two_characters(text: Str) {
     }
   }
 }
+
+proof fn last_character(text: [u8]) {
+  require is_utf8(text)
+  claim if text.last() is some(byte) {
+    if byte < 128 {
+      is_utf8(text[..text.size - 1])
+        and utf8_chars(text) == utf8_chars(text[..text.size - 1]) + [Int(byte)]
+    } else {
+      utf8_chars(text).last() is some(char) and char >= 128
+    }
+  }
+
+  decreases text.size
+
+  if text.size > 0 {
+    utf8_rest(text)
+    last_character(text[utf8_width(text[0])..])
+    if text[text.size - 1] < 128 { utf8_chars_cut(text, text.size - 1) }
+  }
+}
