@@ -186,15 +186,31 @@ fn design_problem(field: Str) -> Problem? {
   if ratings.is_listed_design(code) { none } else { :unlisted_design }
 }
 
+// Where the suspects are among the first `count` cells. The report and the CSV both name just
+// these.
+pub spec fn suspect_positions(cells: [Cell], count: Int) -> [Int] {
+  require 0 <= count <= cells.size
+  claim every at in result { 0 <= at < count }
+
+  range_list(0, count).filter(at => cells[at].problem is not none)
+}
+
 // Returns the row that goes under `Layout.headings`. Its last cell names the suspect fields, which
 // also tells a cell that was left empty from one that was blank.
 pub fn csv_row(line_number: Int, layout: Layout, take cells: List<Cell>) -> List<Text> {
   require cells.size == layout.fields.size
   claim result.size == layout.fields.size + 2
+  claim result[0] == "{line_number}"
   claim every at, cell in old cells { result[at + 1] == cell.text }
+  claim result[result.size - 1]
+    == suspect_positions(old cells, layout.fields.size)
+      .map(at => layout.fields[at].heading)
+      .join(";")
 
   var row: List<Text> = ["{line_number}"], suspects = List<Text>()
   for at, cell in take cells {
+    invariant suspects == suspect_positions(old cells, at).map(each => layout.fields[each].heading)
+
     if cell.problem is not none { suspects.push(layout.fields[at].heading) }
     row.push(take cell.text)
   }

@@ -39,34 +39,82 @@ pub fn notes(layout: Layout, totals: Totals) -> List<Text> {
 }
 
 pub fn malformed(line_number: Int, line: Line, lengths: [Column]) -> Text {
+  claim result.starts_with("line {line_number}: malformed")
+
   found = line.length.with_noun("column", "columns")
   expected = lengths.map(length => "{length}").join(" or ")
   "line {line_number}: malformed, not converted: it has {found}, but a record has {expected}"
+}
+
+// True if a finding names this record, and then this field by its heading, item and columns.
+spec fn opens_with(text: Str, name: Str, field: Field) -> Bool {
+  opaque
+  text.starts_with(name.bytes + ": " + field_label(field) + " is ")
+}
+
+spec fn field_label(field: Field) -> [u8] {
+  Field { item, heading, columns: Columns { start, end }, .. } = field
+  match (item == "", start == end) {
+    (false, true) => "{heading} (item {item}, column {start})"
+    (false, false) => "{heading} (item {item}, columns {start}-{end})"
+    (true, true) => "{heading} (column {start})"
+    (true, false) => "{heading} (columns {start}-{end})"
+  }
 }
 
 pub fn findings(line_number: Int, line: Line, layout: Layout, cells: [Cell]) -> List<Text> {
   require cells.size == layout.fields.size
   claim result.size == cells.count(cell => cell.problem is not none)
 
+  // Each suspect cell has its own finding, which names its record and its field.
+  claim result.size == record.suspect_positions(cells, cells.size).size
+  claim every index, at in record.suspect_positions(cells, cells.size) {
+    opens_with(result[index], record_name(line_number, line, layout), layout.fields[at])
+  }
+
   var found = List<Text>()
   for at, cell in cells {
+    invariant found.size == record.suspect_positions(cells, at).size
+    invariant every index, each in record.suspect_positions(cells, at) {
+      opens_with(found[index], record_name(line_number, line, layout), layout.fields[each])
+    }
+
     if cell.problem is some(problem) {
-      field = layout.fields[at]
-      place = "{record_name(line_number, line, layout)}: {field_name(field)}"
-      found.push("{place} is {contents(line.at(field.columns))}, but {expectation(problem)}")
+      found.push(finding(line_number, line, layout, layout.fields[at], problem))
     }
   }
 
   found
 }
 
+fn finding(line_number: Int, line: Line, layout: Layout, field: Field, problem: Problem) -> Text {
+  claim opens_with(result, record_name(line_number, line, layout), field)
+
+  place = "{record_name(line_number, line, layout)}: {field_name(field)}"
+  "{place} is {contents(line.at(field.columns))}, but {expectation(problem)}"
+}
+
 fn record_name(line_number: Int, line: Line, layout: Layout) -> Text {
+  // A record goes by its line, and by what's in item 8's columns unless that's blank.
+  claim any written: Text {
+    id = written.trim_chars(" ")
+    utf8_chars(written) == record.code_in(line, layout.structure_number)
+      and result
+        == if id == "" {
+          "line {line_number}"
+        } else {
+          "line {line_number}, structure {quoted(id)}"
+        }
+  }
+
   number = record.code_at(line, layout.structure_number)
   if number.is_empty() { return "line {line_number}" }
   "line {line_number}, structure {quoted(number)}"
 }
 
 fn field_name(field: Field) -> Text {
+  claim result == field_label(field)
+
   Columns { start, end } = field.columns
   columns = if start == end { "column {start}" } else { "columns {start}-{end}" }
   item = if field.item.is_empty() { "" } else { "item {field.item}, " }

@@ -32,6 +32,15 @@ test "a record can't put control characters in the report" {
   expect not finding.has_controls()
 }
 
+test "a type that's unreadable or unlisted says what that means for the ratings" {
+  expect findings_for("0071XN15") == [
+    `line 12, structure "007": type (item 43B, columns 4-5) is "1X", but a type should be 00 to 22; the ratings can't be checked against it`,
+  ]
+  expect findings_for("00723N15") == [
+    `line 12, structure "007": type (item 43B, columns 4-5) is "23", but a type should be 00 to 22; it's taken not to be a culvert`,
+  ]
+}
+
 test "a malformed line is reported with its length" {
   expect malformed(3, Line("x"), [8, 432])
     == "line 3: malformed, not converted: it has 1 column, but a record has 8 or 432"
