@@ -130,7 +130,8 @@ fn quoted(text: Str) -> Text {
   var escaped = ""
   for char in json.quote(text).chars {
     if char.is_unsafe_to_print() {
-      escaped += "\\u{Int(char).hex(4)}"
+      // As in JSON, an escape has four digits, so a character past U+FFFF takes two.
+      for unit in "{char}".to_utf16() { escaped += "\\u{Int(unit).hex(4)}" }
     } else {
       escaped.push_char(char)
     }

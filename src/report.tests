@@ -41,6 +41,21 @@ test "a type that's unreadable or unlisted says what that means for the ratings"
   ]
 }
 
+test "a quoted structure number reads back as itself, and is safe to print" (text: Text) {
+  expect json.unquote(quoted(text)) == text
+  expect not quoted(text).chars.any(char => char.is_unsafe_to_print())
+}
+
+test "so does every character that has to be escaped" {
+  expect quoted("\u{10fe80}") == `"\udbff\ude80"`
+  for code in 0..=0x10ffff {
+    if Char.of(u32(code)) is some(char) and char.is_unsafe_to_print() {
+      expect json.unquote(quoted("{char}0")) == "{char}0"
+      expect quoted("{char}").is_ascii() and not quoted("{char}").has_controls()
+    }
+  }
+}
+
 test "a malformed line is reported with its length" {
   expect malformed(3, Line("x"), [8, 432])
     == "line 3: malformed, not converted: it has 1 column, but a record has 8 or 432"
