@@ -5,7 +5,7 @@ import io
 import system
 import ./layout { Column, Layout }
 import ./line { Line }
-import ./record
+import ./outcome { Outcome }
 import ./report { Totals }
 
 const exit_findings: u8 = 1
@@ -79,22 +79,17 @@ fn convert(take input: io.Reader, chosen: Layout, lengths: [Column]) -> Totals {
     writer.write_row(chosen.headings())
     add(writer.take_text())
     while input.read_line() is some(bytes) {
-      line_number = totals.lines() + 1
-      line = Line(bytes)
-      cells = record.read_cells(line, chosen, lengths) else {
+      Outcome { row, messages } = Outcome(totals.lines() + 1, Line(bytes), chosen, lengths)
+      if row is some(cells) {
+        totals.converted += 1
+        if not messages.is_empty() { totals.suspect += 1 }
+        writer.write_row(cells)
+        add(writer.take_text())
+      } else {
         totals.malformed += 1
-        write_report(report.malformed(line_number, line, lengths))
-        continue
       }
 
-      totals.converted += 1
-      findings = report.findings(line_number, line, chosen, cells)
-      writer.write_row(record.csv_row(line_number, chosen, cells))
-      add(writer.take_text())
-      if not findings.is_empty() {
-        totals.suspect += 1
-        write_report(findings.join("\n"))
-      }
+      if not messages.is_empty() { write_report(messages.join("\n")) }
     }
   })
 

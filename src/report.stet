@@ -47,7 +47,7 @@ pub fn malformed(line_number: Int, line: Line, lengths: [Column]) -> Text {
 }
 
 // True if a finding names this record, and then this field by its heading, item and columns.
-spec fn opens_with(text: Str, name: Str, field: Field) -> Bool {
+pub spec fn opens_with(text: Str, name: Str, field: Field) -> Bool {
   opaque
   text.starts_with(name.bytes + ": " + field_label(field) + " is ")
 }
@@ -94,7 +94,7 @@ fn finding(line_number: Int, line: Line, layout: Layout, field: Field, problem: 
   "{place} is {contents(line.at(field.columns))}, but {expectation(problem)}"
 }
 
-fn record_name(line_number: Int, line: Line, layout: Layout) -> Text {
+pub fn record_name(line_number: Int, line: Line, layout: Layout) -> Text {
   // A record goes by its line, and by what's in item 8's columns unless that's blank.
   claim any written: Text {
     id = written.trim_chars(" ")

@@ -1,0 +1,39 @@
+// What one line of the input comes to. That depends on no other line, so a malformed one can't
+// disturb those after it.
+import ./layout { Column, Layout }
+import ./line { Line }
+import ./record
+import ./report
+
+// `row` is none for a malformed line. `messages` are the line's part of the report.
+pub data Outcome { row: List<Text>?, messages: List<Text> }
+
+pub fn Outcome.new(line_number: Int, line: Line, layout: Layout, lengths: [Column]) -> Outcome {
+  // A line of the right length becomes a row, and any other is reported as malformed.
+  claim (result.row is not none) == lengths.any(length => length == line.length)
+  claim if result.row is none {
+    result.messages is [message] and message.starts_with("line {line_number}: malformed")
+  }
+
+  claim if record.read_cells(line, layout, lengths) is some(cells) {
+    result.row == record.csv_row(line_number, layout, cells)
+      and result.messages == report.findings(line_number, line, layout, cells)
+  }
+
+  // The harm would be a mismatch that's converted in silence.
+  claim every field in layout.fields {
+    if result.row is not none
+        and field.item is "58" | "59" | "60" | "61" | "62"
+        and record.is_mismatch(line, layout, field) {
+      any message in result.messages {
+        report.opens_with(message, report.record_name(line_number, line, layout), field)
+      }
+    }
+  }
+
+  cells = record.read_cells(line, layout, lengths)
+    else return Outcome { row: none, messages: [report.malformed(line_number, line, lengths)] }
+
+  messages = report.findings(line_number, line, layout, cells)
+  Outcome { row: record.csv_row(line_number, layout, cells), messages }
+}
