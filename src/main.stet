@@ -38,6 +38,11 @@ fn main() -> u8 {
 }
 
 fn run(options: Options) -> u8 {
+  // A run that finishes exits with 0 if no line had anything to report, and otherwise with 1.
+  claim if succeeds {
+    result == if every Outcome.new returned outcome { outcome.messages.size == 0 } { 0 } else { 1 }
+  }
+
   if options.print_layout {
     io.with_stdout(add => add(layout.guide_table))
     return 0
@@ -74,29 +79,94 @@ fn record_lengths(chosen: Layout, requested: Column?) -> List<Column> {
 }
 
 fn convert(take input: io.Reader, chosen: Layout, lengths: [Column]) -> Totals {
-  var totals = Totals {}, writer = csv.Writer.for_programs(',', line_ending: :lf)
+  var totals = Totals {}
   io.with_stdout(add => {
-    writer.write_row(chosen.headings())
-    add(writer.take_text())
-    while input.read_line() is some(bytes) {
-      Outcome { row, messages } = Outcome(totals.lines() + 1, Line(bytes), chosen, lengths)
-      if row is some(cells) {
-        totals.converted += 1
-        if not messages.is_empty() { totals.suspect += 1 }
-        writer.write_row(cells)
-        add(writer.take_text())
-      } else {
-        totals.malformed += 1
-      }
-
-      if not messages.is_empty() { write_report(messages.join("\n")) }
-    }
+    write_row(chosen.headings(), add)
+    totals = convert_lines(edit input, chosen, lengths, add)
   })
 
   totals
 }
 
+fn convert_lines(
+  edit input: io.Reader,
+  chosen: Layout,
+  lengths: [Column],
+  add: fn([u8]) fails io.Error,
+) -> Totals {
+  // Every line is read, and gets one outcome, under its own number and from its own bytes.
+  claim if succeeds { last io.Reader.read_line returned none }
+  claim if succeeds { Outcome.new.calls.size == io.Reader.read_line.calls.size - 1 }
+  claim before Line.new(bytes) {
+    last io.Reader.read_line returned some(read) and bytes == read
+  }
+
+  claim before Outcome.new(number, line, used, accepted) {
+    number == io.Reader.read_line.calls.size
+      and last Line.new returned made
+      and line == made
+      and used == chosen
+      and accepted == lengths
+  }
+
+  // Its row and its messages are written, and nothing else is.
+  claim after Outcome.new returned outcome {
+    if succeeds and outcome.row is some(row) { write_row(row, _) returned _ }
+  }
+
+  claim after Outcome.new returned outcome {
+    if succeeds and outcome.messages.size > 0 {
+      any write_report(text) returned _ { text == outcome.messages.join("\n") }
+    }
+  }
+
+  claim before write_row(row, _) { last Outcome.new returned outcome and outcome.row == row }
+  claim before write_report(text) {
+    last Outcome.new returned outcome and text == outcome.messages.join("\n")
+  }
+
+  // The totals are right, and so a run is clean only if no line had anything to report.
+  claim if succeeds {
+    result.converted + result.malformed == Outcome.new.calls.size
+  }
+
+  claim if succeeds { result.converted == write_row.calls.size }
+  claim if succeeds { result.suspect + result.malformed == write_report.calls.size }
+  claim if succeeds {
+    (result.suspect == 0 and result.malformed == 0)
+      == every Outcome.new returned outcome { outcome.messages.size == 0 }
+  }
+
+  var totals = Totals {}
+  while input.read_line() is some(bytes) {
+    invariant totals.converted + totals.malformed == io.Reader.read_line.calls.size
+
+    Outcome { row, messages } = Outcome(totals.lines() + 1, Line(bytes), chosen, lengths)
+    if row is some(cells) {
+      totals.converted += 1
+      if not messages.is_empty() { totals.suspect += 1 }
+      write_row(cells, add)
+    } else {
+      totals.malformed += 1
+    }
+
+    if not messages.is_empty() { write_report(messages.join("\n")) }
+  }
+
+  totals
+}
+
+fn write_row(cells: [Text], add: fn([u8]) fails io.Error) {
+  var writer = csv.Writer.for_programs(',', line_ending: :lf)
+  writer.write_row(cells)
+  add(writer.take_text())
+}
+
 // The report is half of the result, so this can't ignore a failed write as io.print_error does.
 fn write_report(lines: Str) {
+  claim if succeeds {
+    any Stderr.write(bytes) returned answer { answer is :done and bytes == lines.bytes + "\n" }
+  }
+
   if Stderr.write("{lines}\n") is not :done { fail Trouble { message: "the report is incomplete" } }
 }
