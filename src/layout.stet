@@ -222,6 +222,11 @@ pub fn Layout.headings(self) -> List<Text> {
   headings
 }
 
+// True if a line of this length has all the columns of every field.
+pub spec fn Layout.fits_in(self, length: Int) -> Bool {
+  every field in @fields { field.columns.end <= length }
+}
+
 pub fn Layout.last_column(self) -> Column {
   claim every field in @fields { field.columns.end <= result }
 

@@ -64,9 +64,7 @@ fn read_layout(file: cli.File) -> Layout {
 fn record_lengths(chosen: Layout, requested: Column?) -> List<Column> {
   // No field reaches past the end of a line that's accepted.
   claim if succeeds {
-    every length in result {
-      every field in chosen.fields { field.columns.end <= length }
-    }
+    every length in result { chosen.fits_in(length) }
   }
 
   length = requested else return chosen.record_lengths()
@@ -79,6 +77,8 @@ fn record_lengths(chosen: Layout, requested: Column?) -> List<Column> {
 }
 
 fn convert(take input: io.Reader, chosen: Layout, lengths: [Column]) -> Totals {
+  proved require every length in lengths { chosen.fits_in(length) }
+
   var totals = Totals {}
   io.with_stdout(add => {
     write_row(chosen.headings(), add)
@@ -94,6 +94,8 @@ fn convert_lines(
   lengths: [Column],
   add: fn([u8]) fails io.Error,
 ) -> Totals {
+  proved require every length in lengths { chosen.fits_in(length) }
+
   // Every line is read, and gets one outcome, under its own number and from its own bytes.
   claim if succeeds { last io.Reader.read_line returned none }
   claim if succeeds { Outcome.new.calls.size == io.Reader.read_line.calls.size - 1 }

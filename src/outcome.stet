@@ -9,6 +9,11 @@ import ./report
 pub data Outcome { row: List<Text>?, messages: List<Text> }
 
 pub fn Outcome.new(line_number: Int, line: Line, layout: Layout, lengths: [Column]) -> Outcome {
+  proved require every length in lengths { layout.fits_in(length) }
+
+  // A panic here would lose all the lines after this one.
+  claim never panics
+
   // A line of the right length becomes a row, and any other is reported as malformed.
   claim (result.row is not none) == lengths.any(length => length == line.length)
   claim if result.row is none {
