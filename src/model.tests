@@ -1,0 +1,221 @@
+// Runs the real main on generated tables and files, and compares all that it writes with a model.
+// This covers what the proofs don't: reading the table, splitting lines, and the CSV's own bytes.
+import server/scenarios { CommandResult, run_command, write_file }
+import ./main
+
+table Id     | text: Str | cell: Str | in_report: Str {
+  zeros      | "007"     | "007"     | `, structure "007"`
+  padded     | " 0 "     | "0"       | `, structure "0"`
+  blank      | "   "     | ""        | ""
+  accented   | "Ñ01"     | "Ñ01"     | `, structure "Ñ01"`
+  with_comma | "1,2"     | `"1,2"`   | `, structure "1,2"`
+  with_quote | `1"2`     | `"1""2"`  | `, structure "1\"2"`
+}
+
+table Depth | text: Str | cell: Str {
+  whole     | "1230"    | "12.30"
+  small     | "0005"    | "0.05"
+  zero      | "0000"    | "0.00"
+  padded    | "  75"    | "0.75"
+  blank     | "    "    | ""
+  shifted   | "75  "    | ""
+}
+
+table Route | text: Str {
+  on        | "1"
+  under     | "2"
+  lettered  | "M"
+  zero      | "0"
+  blank     | " "
+}
+
+table Design | text: Str {
+  culvert    | "19"
+  girder     | "02"
+  unlisted   | "91"
+  unreadable | " 9"
+}
+
+table Mark  | text: Str {
+  failed    | "0"
+  excellent | "9"
+  n         | "N"
+  blank     | " "
+  stray     | "n"
+}
+
+type Damage = intact | shortened | lengthened | emptied
+
+data Sample {
+  id: Id,
+  route: Route,
+  design: Design,
+  marks: [Mark; 5],
+  depth: Depth,
+  damage: Damage,
+  is_latin1: Bool,
+  has_cr: Bool,
+}
+
+type Samples = List<Sample> where it.size <= 8
+
+// One field of a sample: what's written, its cell in the CSV, and what the report says it should
+// be.
+data Part { written: Text, cell: Text, advice: Text? = none }
+
+// Item, heading, width and decimals, in the order that `parts_of` gives them.
+const fields: List<(Text, Text, Int, Int)> = [
+  ("8", "id", 3, 0),
+  ("5A", "route", 1, 0),
+  ("43B", "type", 2, 0),
+  ("58", "deck", 1, 0),
+  ("59", "superstructure", 1, 0),
+  ("60", "substructure", 1, 0),
+  ("61", "channel", 1, 0),
+  ("62", "culvert", 1, 0),
+  ("99", "depth", 4, 2),
+]
+
+fn rating_advice(sample: Sample, item: Int, mark: Mark) -> Text? {
+  if mark is :blank and sample.route is :under | :lettered { return none }
+  is_digit = mark is :failed | :excellent
+  if item == 61 or sample.design is :unreadable {
+    return if is_digit or mark is :n { none } else { "a rating should be 0 to 9, or N" }
+  }
+
+  (subject, rated_items) = match sample.design {
+    :culvert => ("a culvert", List.filled(1, 62))
+    else => ("a structure that isn't a culvert", List.filled_by(3, at => 58 + at))
+  }
+
+  if rated_items.has(item) {
+    if is_digit { none } else { "{subject} should have a rating from 0 to 9" }
+  } else {
+    if mark is :n { none } else { "{subject} should have N" }
+  }
+}
+
+fn code(written: Str, advice: Text? = none) -> Part {
+  Part { written, cell: written.trim(), advice }
+}
+
+fn parts_of(sample: Sample) -> List<Part> {
+  var parts: List<Part> = [
+    Part { written: sample.id.text, cell: sample.id.cell },
+    code(sample.route.text),
+    code(sample.design.text, match sample.design {
+      :culvert | :girder => none
+      :unlisted => "a type should be 00 to 22; it's taken not to be a culvert"
+      :unreadable => "a type should be 00 to 22; the ratings can't be checked against it"
+    }),
+  ]
+
+  for at, mark in sample.marks {
+    parts.push(code(mark.text, rating_advice(sample, 58 + at, mark)))
+  }
+
+  var depth = Part { written: sample.depth.text, cell: sample.depth.cell }
+  if sample.depth is :shifted {
+    depth.advice = "a number should be right-aligned digits; its cell is left empty"
+  }
+
+  parts.push(depth)
+  parts
+}
+
+// The record starts with the field at `first` and wraps round, while the table keeps its own order.
+fn record_order(first: Int) -> List<Int> { List.filled_by(9, at => (first + at) % 9) }
+
+fn first_columns(first: Int) -> List<Int> {
+  var starts = List.filled(9, 0), column = 1
+  for at in record_order(first) {
+    starts[at] = column
+    column += fields[at].2
+  }
+
+  starts
+}
+
+fn table_text(first: Int) -> Text {
+  var text = "item,heading,start,end,decimals\n"
+  for at, start in first_columns(first) {
+    (item, heading, width, decimals) = fields[at]
+    text += "{item},{heading},{start},{start + width - 1},{decimals}\n"
+  }
+
+  text
+}
+
+fn line_text(sample: Sample, first: Int) -> Text {
+  parts = parts_of(sample)
+  whole = record_order(first).map(at => parts[at].written).join("")
+  match sample.damage {
+    :intact => whole
+    :shortened => whole.first_chars(14)
+    :lengthened => "{whole} "
+    :emptied => ""
+  }
+}
+
+fn file_bytes(samples: [Sample], first: Int) -> List<u8> {
+  var bytes = List<u8>()
+  for sample in samples {
+    text = line_text(sample, first) + if sample.has_cr { "\r\n" } else { "\n" }
+    if sample.is_latin1 {
+      for char in text.chars { bytes.push(u8(Int(char))) }
+    } else {
+      bytes.extend(text)
+    }
+  }
+
+  bytes
+}
+
+fn model(samples: [Sample], first: Int) -> CommandResult {
+  var stdout = "line,{fields.map(field => field.1).join(",")},suspect_fields\n", stderr = ""
+  var converted = 0, suspect = 0
+  for index, sample in samples {
+    number = index + 1
+    if sample.damage is not :intact {
+      length = line_text(sample, first).char_count()
+      stderr += "line {number}: malformed, not converted: it has {length} columns, "
+      stderr += "but a record has 15 or 432\n"
+      continue
+    }
+
+    parts = parts_of(sample)
+    var suspects = List<Text>()
+    for at, start in first_columns(first) {
+      advice = parts[at].advice else continue
+      (item, heading, width, _) = fields[at]
+      columns = if width == 1 { "column {start}" } else { "columns {start}-{start + width - 1}" }
+      found = if parts[at].written == " " { "blank" } else { "\"{parts[at].written}\"" }
+      stderr += "line {number}{sample.id.in_report}: {heading} (item {item}, {columns}) "
+      stderr += "is {found}, but {advice}\n"
+      suspects.push(heading)
+    }
+
+    stdout += "{number},{parts.map(part => part.cell).join(",")},{suspects.join(";")}\n"
+    converted += 1
+    if not suspects.is_empty() { suspect += 1 }
+  }
+
+  exit_code = if stderr.is_empty() { 0 } else { 1 }
+  malformed = samples.size - converted
+  if converted == 0 and malformed > 0 {
+    stderr += "note: if this file's records have another length, give it with --record-length\n"
+  }
+
+  stderr += "{samples.size.with_noun("line", "lines")} read: "
+  stderr += "{converted} converted ({suspect} suspect), {malformed} malformed\n"
+  CommandResult { exit_code, stdout, stderr }
+}
+
+type First = Int where 0 <= it < 9
+
+test "the CSV and the report match the model" (samples: Samples, first: First) with scenarios {
+  scenarios.run(main.main, autostart: false, () => {
+    write_file("table", table_text(first))
+    expect run_command("--layout table", input: file_bytes(samples, first)) == model(samples, first)
+  })
+}
