@@ -139,6 +139,19 @@ test "damage to one line leaves the next alone" (position: u16, junk: List<u8>) 
   })
 }
 
+test "a stray CR or end-of-file mark doesn't end a line or the file" with scenarios {
+  (good, stray) = (structure("02", "7658N"), each("\r", "\u{1a}", "\u{0}", "\u{85}"))
+  with_tool(() => {
+    ran = run_command(
+      "",
+      input: "{good}{stray}{good}\n{good.replace("EAST", "E{stray}ST")}\n{good}",
+    )
+    expect column(ran.stdout, "line") == ["2", "3"]
+    expect column(ran.stdout, "suspect_fields") == ["features_intersected", ""]
+    expect ran.stderr.starts_with("line 1: malformed, not converted: it has 865 columns")
+  })
+}
+
 test "an empty file has only headings, and a missing one has no output" with scenarios {
   with_tool(() => {
     ran = run_command("")

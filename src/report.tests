@@ -61,6 +61,17 @@ test "a malformed line is reported with its length" {
     == "line 3: malformed, not converted: it has 1 column, but a record has 8 or 432"
 }
 
+test "a note names whichever item the ratings' check lacks, and a full table gets none" {
+  rows = ["43B,a,1,2,", "58,b,3,3,", "59,c,4,4,", "60,d,5,5,", "62,e,6,6,"]
+  header = "item,heading,start,end,decimals\n"
+  expect notes(layout.parse(header + rows.join("\n")), Totals {}).is_empty()
+
+  left_out = each(rows)
+  partial = layout.parse(header + rows.filter(row => row != left_out).join("\n"))
+  expect notes(partial, Totals {})
+    == ["note: ratings weren't fully checked, as the layout lacks item {left_out.cut(',').0}"]
+}
+
 test "the summary accounts for every line" {
   expect Totals { converted: 1200, suspect: 3, malformed: 2 }.summary()
     == "1,202 lines read: 1,200 converted (3 suspect), 2 malformed"

@@ -32,6 +32,19 @@ record 02 76587 >> in
 expect_exit 1 "$PROGRAM" < in
 expect_text err 'line 2, structure "000000000012345": culvert_rating (item 62, column 263) is "7"'
 
+# A CSV or a report that couldn't be written mustn't pass for a finished run.
+if [ -w /dev/full ]; then
+  expect_exit 2 sh -c '"$PROGRAM" in > /dev/full'
+  expect_exit 2 sh -c '"$PROGRAM" in 2> /dev/full'
+fi
+
+# A line far longer than any buffer is one malformed line, and the record after it converts.
+{ head -c 20000000 /dev/zero; echo; record 19 NNN87; } > long
+expect_exit 1 "$PROGRAM" long
+expect_text err 'line 1: malformed, not converted: it has 20,000,000 columns'
+expect_text out '2,014,000000000012345,1,'
+
+expect_exit 2 "$PROGRAM" --record-length 0 in
 expect_exit 2 "$PROGRAM" missing
 expect_text err 'no such file or folder'
 
