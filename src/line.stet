@@ -25,7 +25,6 @@ pub fn Line.new(bytes: [u8]) -> Line {
 
   text: Text = if bytes.utf8() is some(valid) { valid } else { Text.from_latin1(bytes) }
   length = text.char_count()
-  proof utf8_chars_size(text)
   Line { text, length }
 }
 
@@ -36,6 +35,7 @@ pub fn Line.at(self, columns: Columns) -> Str {
 
   proof utf8_chars_size(@text)
   if @length == @text.size {
+    // Each character is one byte here, so a column's number gives its offset.
     proof one_byte_each(@text, columns.start - 1)
     proof one_byte_each(@text, columns.end)
     proof characters_between(@text, columns.start - 1, columns.end)
@@ -44,7 +44,6 @@ pub fn Line.at(self, columns: Columns) -> Str {
 
   from = @text.first_chars(columns.start - 1).size
   to = @text.first_chars(columns.end).size
-  proof characters_between(@text, from, to)
   @text[from..to]
 }
 
@@ -62,8 +61,6 @@ proof fn characters_between(text: [u8], from: Int, to: Int) {
 
   utf8_chars_cut(text, to)
   utf8_chars_cut(text[..to], from)
-  utf8_chars_size(text[..to])
-  utf8_chars_size(text[..from])
 }
 
 test "columns count from 1, and include both ends" {

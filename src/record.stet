@@ -178,10 +178,6 @@ fn design_problem(field: Str) -> Problem? {
 
   code = field.last_bytes(2)
   proof last_character(field)
-  proof if field.size > 0 and field[field.size - 1] < 128 {
-    last_character(field[..field.size - 1])
-  }
-
   if ratings.design_of(code) is none { return :unreadable_design }
   if ratings.is_listed_design(code) { none } else { :unlisted_design }
 }

@@ -51,9 +51,5 @@ proof fn last_character(text: [u8]) {
 
   decreases text.size
 
-  if text.size > 0 {
-    utf8_rest(text)
-    last_character(text[utf8_width(text[0])..])
-    if text[text.size - 1] < 128 { utf8_chars_cut(text, text.size - 1) }
-  }
+  if text.size > 0 { last_character(text[utf8_width(text[0])..]) }
 }
