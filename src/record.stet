@@ -42,7 +42,9 @@ pub spec fn converts(written: Str, kind: Kind, cell: Cell) -> Bool {
     return cell.text == "" and cell.problem is some(:control_character)
   }
 
-  cell.text == text and (kind is not :text or cell.problem is none)
+  cell.text == text
+    and cell.problem is not some(:control_character)
+    and (kind is not :text or cell.problem is none)
 }
 
 // The characters in an item's columns. There are none if the layout lacks the item.
