@@ -18,7 +18,7 @@ if it couldn't finish. The made-up records in examples/ give this report:
 
 ## The CSV
 Each record has a row, suspect or not. The first column, `line`, is its line in the input, and the
-last, `suspect_fields`, names the fields that the report mentions.
+last, `suspect_fields`, names the fields that the report mentions, with `;` between them.
 - **Measurements** get their point, so `000355` is `35.5`. They stay in the guide's metric units.
   One that isn't right-aligned digits is reported, and its cell is left empty.
 - **Identifiers, codes and dates** lose only the blanks around them. In a spreadsheet, import them
@@ -64,13 +64,34 @@ A line may end at your table's last column, or at column 432 if that's later, un
 `--record-length`. If the table lacks the type or one of the four ratings, the report says so.
 
 ## What's proved, and what's only tested
-Proved, for any contents of a field:
-- A rating is marked suspect exactly when it breaks the rules above, and only 19 is a culvert.
-- A measurement keeps its exact value, with the point in its implied place.
+**Proved, for any line and any table that's accepted:**
+- A field is the characters in its own columns, even after an accented letter.
+- A rating is suspect exactly when the characters in its column, the type's and item 5A's break the
+  rules above. Only 19 is a culvert, and only 2 or A to Z excuses a blank. A type that isn't 00 to 22
+  is suspect. Items 58 to 62 are checked wherever the table puts them.
+- A measurement keeps its exact value, with the point where its field's decimals put it. One that
+  isn't right-aligned digits is left empty, and is suspect unless it's blank.
 - Text without control characters loses only the blanks around it, and a blank stays empty.
-- A line of the right length gets a cell for each field, worked out from that line alone, and any
-  other line gets none. A record has as many findings as suspect cells.
+- Each suspect field gets one finding, and no other field does. It opens with the record's line and
+  structure number, and the field's heading, item and columns. `suspect_fields` names the same fields.
+- A line of an accepted length gets a row, with its line number and each cell under its own heading.
+  Any other line is reported as malformed. Working that out uses no other line, and can't crash.
+- A run that finishes has read to the end of the input, has passed each line's row and findings to be
+  written, and has counted them correctly. It gives 0 if there were no findings or malformed lines,
+  and otherwise 1.
 
-Only tested: reading a table, finding a field's columns in a line, picking out a record's type and
-whether it's a route under a structure, the report's wording, writing the CSV and the report, and
-carrying on after a malformed line. One test converts 750,000 lines, which takes a few seconds.
+**Where the proofs stop.** They start from a line's bytes and from a table's row once it's been read
+as CSV, and end where a row or a finding is passed to be written. So these are only tested:
+- The built-in table. Each row's item, heading, columns, kind and decimals are tested against a sample
+  record. That was written without the guide too, so it catches a later slip, and not a wrong memory.
+- Reading the options and a table's CSV, which tables are refused, and which lengths are accepted.
+- Splitting the input into lines, and decoding Latin-1.
+- The CSV's quoting and line endings, and that its heading row is written.
+- How the report quotes a structure number, what a finding says after it names its field, the notes,
+  and the summary's wording.
+- Exiting with the code that the run gave, or with 2 when input can't be read or output is lost.
+
+One test compares the whole CSV and report with a model's, on generated tables and files. Another
+converts 750,000 lines, which takes a few seconds.
+
+**Checked at run time:** that the built-in table can be read. A test reads it too.
