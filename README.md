@@ -67,23 +67,25 @@ A line may end at your table's last column, or at column 432 if that's later, un
 **Proved, for any line and any table that's accepted:**
 - A field is the characters in its own columns, even after an accented letter.
 - A rating is suspect exactly when the characters in its column, the type's and item 5A's break the
-  rules above. Only 19 is a culvert, and only 2 or A to Z excuses a blank. A type that isn't 00 to 22
-  is suspect. Items 58 to 62 are checked wherever the table puts them.
+  rules above. Only 19 is a culvert, and only 2 or A to Z excuses a blank. A type that isn't 00 to
+  22 is suspect. Items 58 to 62 are checked wherever the table puts them.
 - A measurement keeps its exact value, with the point where its field's decimals put it. One that
   isn't right-aligned digits is left empty, and is suspect unless it's blank.
 - Text without control characters loses only the blanks around it, and a blank stays empty.
 - Each suspect field gets one finding, and no other field does. It opens with the record's line and
-  structure number, and the field's heading, item and columns. `suspect_fields` names the same fields.
+  structure number, and the field's heading, item and columns. `suspect_fields` names the same
+  fields.
 - A line of an accepted length gets a row, with its line number and each cell under its own heading.
   Any other line is reported as malformed. Working that out uses no other line, and can't crash.
-- A run that finishes has read to the end of the input, has passed each line's row and findings to be
-  written, and has counted them correctly. It gives 0 if there were no findings or malformed lines,
-  and otherwise 1.
+- A run that finishes has read to the end of the input, has passed each line's row and findings to
+  be written, and has counted them correctly. It gives 0 if there were no findings or malformed
+  lines, and otherwise 1.
 
 **Where the proofs stop.** They start from a line's bytes and from a table's row once it's been read
 as CSV, and end where a row or a finding is passed to be written. So these are only tested:
-- The built-in table. Each row's item, heading, columns, kind and decimals are tested against a sample
-  record. That was written without the guide too, so it catches a later slip, and not a wrong memory.
+- The built-in table. Each row's item, heading, columns, kind and decimals are tested against a
+  sample record. That was written without the guide too, so it catches a later slip, and not a wrong
+  memory.
 - Reading the options and a table's CSV, which tables are refused, and which lengths are accepted.
 - Splitting the input into lines, and decoding Latin-1.
 - The CSV's quoting and line endings, and that its heading row is written.
