@@ -85,6 +85,7 @@ table Mark       | text: Str {
 type Sample = whole(is_culvert: Bool, marks: [Mark; 4]) | cut_short(u8) | run_together
 
 test "a file's rows and findings match a model of the spec" (samples: List<Sample>) with scenarios {
+  set_time_limit(120s)  // A thorough run also checks the claims, for every field of every record.
   var input = "", rows = List<Text>(), reported = List<Text>()
   for index, sample in samples {
     match sample {
