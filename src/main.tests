@@ -209,6 +209,20 @@ test "a table may pick a few fields, and the report says what went unchecked" wi
   })
 }
 
+test "a damaged line doesn't pass for a record of the table's other length" with scenarios {
+  good = structure("02", "7658N")
+  half = good.first_chars(216)
+  (last_column, whole, damaged) = each(
+    (216, half, half + half),                      // Two records have run together.
+    (431, good, good.replace("000355", "00355")),  // A record has lost a character, and shifted.
+  )
+  with_tool(() => {
+    write_file("table", "{table_header}8,id,4,18,\n,rest,{last_column},{last_column},\n")
+    ran = run_command("--layout table", input: "{whole}\n{damaged}\n{whole}\n")
+    expect ran.exit_code == 1 and ran.stderr.contains("line 2")
+  })
+}
+
 test "the printed layout is the built-in one" with scenarios {
   with_tool(() => {
     write_file("table", run_command("--print-layout").stdout)
