@@ -43,6 +43,11 @@ fn run(options: Options) -> u8 {
     result == if every Outcome.new returned outcome { outcome.messages.size == 0 } { 0 } else { 1 }
   }
 
+  // The harm would be a pass for a file of fixed-width records whose lines differ in width.
+  claim if succeeds and result == 0 {
+    every Line.new returned one { every Line.new returned other { one.length == other.length } }
+  }
+
   if options.print_layout {
     io.with_stdout(add => add(layout.guide_table))
     return 0
