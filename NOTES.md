@@ -17,6 +17,7 @@
 4. A blank never becomes zero.
 5. A malformed line is reported, and changes nothing about the lines after it.
 6. No line vanishes: each one becomes a row, or is reported as malformed.
+7. A file whose lines differ in length never passes.
 
 ## Other rules
 - An empty line is malformed. An empty file gives just the headings, and exits with 0.

@@ -61,7 +61,9 @@ Your table replaces the built-in one. It's a CSV with a row for each field, and 
 | `kind` | Optional: `text` or `number`. Without it, a field is text unless it has 1 or more decimals. |
 
 A line may end at your table's last column, or at column 432 if that's later, unless you give
-`--record-length`. If the table lacks the type or one of the four ratings, the report says so.
+`--record-length`. A file with lines of both lengths has a malformed one among its rows, so the
+report names the first of each and the run exits with 1. Run it again with `--record-length` to find
+them all. If the table lacks the type or one of the four ratings, the report says so.
 
 ## What's proved, and what's only tested
 **Proved, for any line and any table that's accepted:**
@@ -79,7 +81,7 @@ A line may end at your table's last column, or at column 432 if that's later, un
   Any other line is reported as malformed. Working that out uses no other line, and can't crash.
 - A run that finishes has read to the end of the input, has passed each line's row and findings to
   be written, and has counted them correctly. It gives 0 if there were no findings or malformed
-  lines, and otherwise 1.
+  lines and all the lines had one length, and otherwise 1.
 
 **Where the proofs stop.** They start from a line's bytes and from a table's row once it's been read
 as CSV, and end where a row or a finding is passed to be written. So these are only tested:
@@ -90,7 +92,7 @@ as CSV, and end where a row or a finding is passed to be written. So these are o
 - Splitting the input into lines, and decoding Latin-1.
 - The CSV's quoting and line endings, and that its heading row is written.
 - How the report quotes a structure number, what a finding says after it names its field, the notes,
-  and the summary's wording.
+  the line about mixed lengths, and the summary's wording.
 - Exiting with the code that the run gave, or with 2 when input can't be read or output is lost.
 
 One test compares the whole CSV and report with a model's, on generated tables and files. Another

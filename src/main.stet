@@ -38,14 +38,10 @@ fn main() -> u8 {
 }
 
 fn run(options: Options) -> u8 {
-  // A run that finishes exits with 0 if no line had anything to report, and otherwise with 1.
+  // A run that finishes exits with 0 if no line had anything to report, and all the lines had one
+  // length. Otherwise it exits with 1.
   claim if succeeds {
-    result == if every Outcome.new returned outcome { outcome.messages.size == 0 } { 0 } else { 1 }
-  }
-
-  // The harm would be a pass for a file of fixed-width records whose lines differ in width.
-  claim if succeeds and result == 0 {
-    every Line.new returned one { every Line.new returned other { one.length == other.length } }
+    result == if nothing_was_found() and lengths_agree() { 0 } else { 1 }
   }
 
   if options.print_layout {
@@ -58,6 +54,16 @@ fn run(options: Options) -> u8 {
   totals = convert(io.reader_or_stdin(options.file?.path()), chosen, lengths)
   write_report((report.notes(chosen, totals) + [totals.summary()]).join("\n"))
   if totals.is_clean() { 0 } else { exit_findings }
+}
+
+spec fn nothing_was_found() -> Bool {
+  every Outcome.new returned outcome { outcome.messages.size == 0 }
+}
+
+spec fn lengths_agree() -> Bool {
+  every Line.new returned one {
+    every Line.new returned other { one.length == other.length }
+  }
 }
 
 fn read_layout(file: cli.File) -> Layout {
@@ -140,18 +146,28 @@ fn convert_lines(
   claim if succeeds { result.converted == write_row.calls.size }
   claim if succeeds { result.suspect + result.malformed == write_report.calls.size }
   claim if succeeds {
-    (result.suspect == 0 and result.malformed == 0)
-      == every Outcome.new returned outcome { outcome.messages.size == 0 }
+    (result.suspect == 0 and result.malformed == 0) == nothing_was_found()
   }
+
+  claim if succeeds and result.malformed == 0 { (result.first_unlike is none) == lengths_agree() }
 
   var totals = Totals {}
   while input.read_line() is some(bytes) {
     invariant totals.converted + totals.malformed == io.Reader.read_line.calls.size
+    invariant if totals.malformed == 0 and totals.first_unlike is none {
+      every Line.new returned seen { totals.first is some(first) and seen.length == first.length }
+    }
 
-    Outcome { row, messages } = Outcome(totals.lines() + 1, Line(bytes), chosen, lengths)
+    invariant if totals.first is some(first) {
+      any Line.new returned seen { seen.length == first.length }
+    }
+
+    invariant if totals.first_unlike is not none { not lengths_agree() }
+
+    line = Line(bytes)
+    Outcome { row, messages } = Outcome(totals.lines() + 1, line, chosen, lengths)
     if row is some(cells) {
-      totals.converted += 1
-      if not messages.is_empty() { totals.suspect += 1 }
+      totals.add_record(line.length, is_suspect: not messages.is_empty())
       write_row(cells, add)
     } else {
       totals.malformed += 1

@@ -218,8 +218,14 @@ test "a damaged line doesn't pass for a record of the table's other length" with
   )
   with_tool(() => {
     write_file("table", "{table_header}8,id,4,18,\n,rest,{last_column},{last_column},\n")
-    ran = run_command("--layout table", input: "{whole}\n{damaged}\n{whole}\n")
+    input = "{whole}\n{damaged}\n{whole}\n"
+    ran = run_command("--layout table", input: input)
     expect ran.exit_code == 1 and ran.stderr.contains("line 2")
+
+    // The report's advice sorts it out.
+    again = run_command("--layout table --record-length {whole.char_count()}", input: input)
+    expect column(again.stdout, "line") == ["1", "3"]
+    expect again.stderr.starts_with("line 2: malformed")
   })
 }
 

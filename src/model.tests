@@ -44,7 +44,7 @@ table Mark  | text: Str {
   stray     | "n"
 }
 
-type Damage = intact | shortened | lengthened | emptied
+type Damage = intact | padded | shortened | lengthened | emptied
 
 data Sample {
   id: Id,
@@ -151,6 +151,7 @@ fn line_text(sample: Sample, first: Int) -> Text {
   whole = record_order(first).map(at => parts[at].written).join("")
   match sample.damage {
     :intact => whole
+    :padded => whole + " ".repeat(417)  // to the guide's 432 columns
     :shortened => whole.first_chars(14)
     :lengthened => "{whole} "
     :emptied => ""
@@ -176,7 +177,7 @@ fn model(samples: [Sample], first: Int) -> CommandResult {
   var converted = 0, suspect = 0
   for index, sample in samples {
     number = index + 1
-    if sample.damage is not :intact {
+    if sample.damage is not :intact | :padded {
       length = line_text(sample, first).char_count()
       stderr += "line {number}: malformed, not converted: it has {length} columns, "
       stderr += "but a record has 15 or 432\n"
@@ -198,6 +199,17 @@ fn model(samples: [Sample], first: Int) -> CommandResult {
     stdout += "{number},{parts.map(part => part.cell).join(",")},{suspects.join(";")}\n"
     converted += 1
     if not suspects.is_empty() { suspect += 1 }
+  }
+
+  if samples.find_where(sample => sample.damage is :intact) is some(short)
+      and samples.find_where(sample => sample.damage is :padded) is some(long) {
+    stderr += if short < long {
+      "mixed lengths: line {short + 1} has 15 columns and line {long + 1} has 432, "
+    } else {
+      "mixed lengths: line {long + 1} has 432 columns and line {short + 1} has 15, "
+    }
+
+    stderr += "so a malformed line was converted; give the right --record-length\n"
   }
 
   exit_code = if stderr.is_empty() { 0 } else { 1 }

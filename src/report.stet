@@ -4,11 +4,40 @@ import ./layout { Column, Columns, Field, Layout }
 import ./line { Line }
 import ./record { Cell, Problem }
 
-// `suspect` counts the converted records that have a finding.
-pub data Totals { converted: Int = 0, suspect: Int = 0, malformed: Int = 0 }
+pub data LineLength { line_number: Int, length: Int }
+
+pub data Totals {
+  converted: Int = 0,
+  suspect: Int = 0,  // the converted records that have a finding
+  malformed: Int = 0,
+  first: LineLength? = none,         // the first converted record
+  first_unlike: LineLength? = none,  // the first converted record whose length isn't that one's
+}
 
 pub fn Totals.lines(self) -> Int { @converted + @malformed }
-pub fn Totals.is_clean(self) -> Bool { @suspect == 0 and @malformed == 0 }
+
+pub fn Totals.is_clean(self) -> Bool { @suspect == 0 and @malformed == 0 and @first_unlike is none }
+
+pub fn Totals.add_record(edit self, length: Int, is_suspect: Bool) {
+  @converted += 1
+  if is_suspect { @suspect += 1 }
+
+  this = LineLength { line_number: @lines(), length }
+  if @first is some(first) {
+    if length != first.length and @first_unlike is none { @first_unlike = this }
+  } else {
+    @first = this
+  }
+}
+
+// A table may accept two lengths, but only one is right for a file. The first line can't settle
+// which, since it may be the damaged one.
+fn Totals.mixed_lengths(self) -> Text? {
+  (one, other) = (try @first, try @first_unlike)
+  found = "line {one.line_number} has {one.length.with_noun("column", "columns")}"
+    + " and line {other.line_number} has {other.length}"
+  "mixed lengths: {found}, so a malformed line was converted; give the right --record-length"
+}
 
 pub fn Totals.summary(self) -> Text {
   lines = @lines().with_noun("line", "lines")
@@ -21,6 +50,8 @@ const checked_items: List<Text> = ["43B", "58", "59", "60", "62"]
 // Remarks on the run as a whole, so that a report with no findings can't be mistaken for a pass.
 pub fn notes(layout: Layout, totals: Totals) -> List<Text> {
   var remarks = List<Text>()
+  if totals.mixed_lengths() is some(mixed) { remarks.push(mixed) }
+
   missing = checked_items.filter(item => {
     if item == "43B" { layout.design is none } else { not layout.has_item(item) }
   })
