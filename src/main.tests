@@ -153,6 +153,15 @@ test "a stray CR or end-of-file mark doesn't end a line or the file" with scenar
   })
 }
 
+test "files that start with a byte-order mark can be joined" with scenarios {
+  file = "\u{feff}{structure("02", "7658N")}\r\n"
+  with_tool(() => {
+    ran = run_command("", input: file + file)
+    expect ran.stderr == "2 lines read: 2 converted (0 suspect), 0 malformed\n"
+    expect column(ran.stdout, "state_code") == ["014", "014"]
+  })
+}
+
 test "an empty file has only headings, and a missing one has no output" with scenarios {
   with_tool(() => {
     ran = run_command("")
