@@ -55,6 +55,7 @@ data Sample {
   damage: Damage,
   is_latin1: Bool,
   has_cr: Bool,
+  has_byte_order_mark: Bool,
 }
 
 type Samples = List<Sample> where it.size <= 8
@@ -162,6 +163,7 @@ fn file_bytes(samples: [Sample], first: Int) -> List<u8> {
   var bytes = List<u8>()
   for sample in samples {
     text = line_text(sample, first) + if sample.has_cr { "\r\n" } else { "\n" }
+    if sample.has_byte_order_mark { bytes.extend("\u{feff}") }
     if sample.is_latin1 {
       for char in text.chars { bytes.push(u8(Int(char))) }
     } else {
