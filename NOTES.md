@@ -21,7 +21,8 @@
 
 ## Other rules
 - An empty line is malformed. An empty file gives just the headings, and exits with 0.
-- Lines end in LF or CR LF, and a UTF-8 byte-order mark is dropped. The CSV is UTF-8, with LF.
+- Lines end in LF or CR LF. The CSV is UTF-8, with LF.
+- A UTF-8 byte-order mark is dropped from the start of any line, so files can be joined.
 - A lower-case n isn't N.
 - A field with a control character, such as a tab, is reported, and its cell is left empty.
 - A layout's fields may overlap. Its headings must differ, and can't be `line` or `suspect_fields`.

@@ -16,13 +16,16 @@ pub spec fn Line.written_in(self, columns: Columns) -> [Int] {
   if columns.end <= @length { @characters()[columns.start - 1..columns.end] } else { [] }
 }
 
-// Older files are in Latin-1, so that's how a line that isn't UTF-8 is read.
-pub fn Line.new(bytes: [u8]) -> Line {
-  claim if is_utf8(bytes) { result.characters() == utf8_chars(bytes) }
+// Older files are in Latin-1, so that's how a line that isn't UTF-8 is read. Any line may start
+// with a byte-order mark, as one does where files were joined, and that takes no column.
+pub fn Line.new(raw: [u8]) -> Line {
+  spec content = if raw is [0xef, 0xbb, 0xbf, ..] { raw[3..] } else { raw }
+  claim if is_utf8(content) { result.characters() == utf8_chars(content) }
 
   // Text.from_latin1 promises nothing about its characters, so this one can't be proved.
-  tested claim if not is_utf8(bytes) { result.characters() == bytes.map(byte => Int(byte)) }
+  tested claim if not is_utf8(content) { result.characters() == content.map(byte => Int(byte)) }
 
+  bytes = raw.strip_prefix("\u{feff}") else raw
   text: Text = if bytes.utf8() is some(valid) { valid } else { Text.from_latin1(bytes) }
   length = text.char_count()
   Line { text, length }
