@@ -33,6 +33,7 @@ test "a mistake in a row is refused with its line" {
     (",a\tb,1,2,,", "the item or the heading has a control character"),
     (",type,1,2,,", "the heading type is taken"),
     (",line,1,2,,", "the heading line is taken"),
+    (",a;b,1,2,,", "a heading can't have a semicolon, since that separates the suspect fields"),
     (",a,3,2,,", "the field ends before it starts"),
     (",a,1,2,1,text", "text can't have decimals"),
     ("8,a,1,2,1,", "item 8 is a code, not a number"),
