@@ -1,3 +1,5 @@
+import csv
+
 const small_table = """
   item,heading,start,end,decimals
   8,id,1,4,
@@ -51,4 +53,35 @@ test "a control character is never taken for a blank" {
 
 test "a line of the wrong length is malformed" {
   expect read_small(each("", "000711190305N", "000711190305N7 ", "é0711190305N7")) is none
+}
+
+table Piece | text: Str {
+  letter    | "a"
+  accented  | "ñ"
+  blank     | " "
+  comma     | ","
+  semicolon | ";"
+  quote     | `"`
+}
+
+data Drawn { heading: List<Piece>, is_suspect: Bool }
+
+test "the suspect fields can be read back, for any table that's accepted" (fields: [Drawn; 3]) {
+  var writer = csv.Writer.for_programs(','), text = "", suspects = List<Text>()
+  writer.write_row(["item", "heading", "start", "end", "decimals"])
+  for at, field in fields {
+    heading = "{at}{field.heading.map(piece => piece.text).join("")}x"
+    writer.write_row(["", heading, "{at + 1}", "{at + 1}", "1"])
+    text += if field.is_suspect { "?" } else { "7" }
+    if field.is_suspect { suspects.push(heading) }
+  }
+
+  accepted = layout.parse(writer.take_text()) catch _ {
+    expect fields.any(field => field.heading.has(:semicolon))
+    return
+  }
+
+  cells = read_cells(Line(text), accepted, [3]) else panic("the line has 3 columns")
+  named = csv_row(1, accepted, cells)[4]
+  expect named.split(';').filter(name => name != "").map(name => "{name}") == suspects
 }
