@@ -25,9 +25,9 @@
 - A UTF-8 byte-order mark is dropped from the start of any line, so files can be joined.
 - A lower-case n isn't N.
 - A field with a control character, such as a tab, is reported, and its cell is left empty.
-- A layout's fields may overlap. Its headings must differ, and can't be `line` or `suspect_fields`.
+- A layout's fields may overlap. Its headings must differ, can't contain `;`, and can't be `line` or
+  `suspect_fields`.
 - A layout's items match without regard to case or leading zeros, so 043b is 43B.
 - A layout is refused if it lists item 5A, 8, 43, 43B or one of 58 to 62 twice or as a number, or
   gives one of them other than 8 a width that isn't the guide's.
-- A heading may contain `;`, though `suspect_fields` then can't be split at it. The report is exact.
 - A note in the report doesn't change the exit code.

@@ -146,6 +146,12 @@ fn Layout.add(edit self, row: Row) {
     fail Invalid { message: "the item or the heading has a control character" }
   }
 
+  if heading.has(';') {
+    fail Invalid {
+      message: "a heading can't have a semicolon, since that separates the suspect fields",
+    }
+  }
+
   if @headings().has(heading) { fail Invalid { message: "the heading {heading} is taken" } }
   if row.end < row.start { fail Invalid { message: "the field ends before it starts" } }
 
