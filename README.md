@@ -79,9 +79,9 @@ them all. If the table lacks the type or one of the four ratings, the report say
   fields.
 - A line of an accepted length gets a row, with its line number and each cell under its own heading.
   Any other line is reported as malformed. Working that out uses no other line, and can't crash.
-- A run that finishes has read to the end of the input, has passed each line's row and findings to
-  be written, and has counted them correctly. It gives 0 if there were no findings or malformed
-  lines and all the lines had one length, and otherwise 1.
+- A conversion that finishes has used the table that you chose, has read to the end of the input,
+  has passed each line's row and findings to be written, and has counted them correctly. It gives 0
+  if there were no findings or malformed lines and all the lines had one length, and otherwise 1.
 
 **Where the proofs stop.** They start from a line's bytes and from a table's row once it's been read
 as CSV, and end where a row or a finding is passed to be written. So these are only tested:

@@ -44,6 +44,19 @@ fn run(options: Options) -> u8 {
     result == if nothing_was_found() and lengths_agree() { 0 } else { 1 }
   }
 
+  // It can't get there by skipping the conversion, or by using a table that wasn't asked for.
+  claim if succeeds and not options.print_layout {
+    convert_lines.calls.size == 1 and convert_lines returned _
+  }
+
+  claim before Outcome.new(_, _, used, _) {
+    if options.layout is some(file) {
+      last read_layout(file) returned asked and used == asked
+    } else {
+      last layout.guide returned built_in and used == built_in
+    }
+  }
+
   if options.print_layout {
     io.with_stdout(add => add(layout.guide_table))
     return 0
