@@ -8,6 +8,21 @@
   isn't reported. One that's written is checked like any other.
 - **Is a line of another length always malformed?** Here it is, even if it only lost trailing blanks,
   since that looks the same as a line that lost a character and has shifted.
+- **Should a table accept only one length?** A table that ends before column 432 accepts its own
+  length and 432. A file with both is reported, but one whose every line is wrong in the same way
+  isn't: 36 records of 12 columns with no line ends pass as one record. The alternative is to need
+  `--record-length 432` for a table that picks a few fields from the guide's record.
+- **Should a run pass if its table lacks the type or a rating?** It exits with 0 and a note, so a
+  slip such as item `43 B` lets every mismatch past a script that only reads the exit code. Exiting
+  with 1 would fail every table that's only meant to convert.
+- **Is a column a character or a byte?** Here it's a character. So a UTF-8 record with an accent is
+  malformed if it was padded to 432 bytes, and so is a Latin-1 record that happens to be valid
+  UTF-8, as with `É½`. Accepting either count would let such a line lose a character unnoticed.
+- **Are older files in Latin-1 or Windows-1252?** Here it's Latin-1, so the curly quote in a Windows
+  file's `O’NEIL` is a control character. The field is reported, and its cell is left empty.
+- **Should special values and formulas be marked?** A clearance of 9999, which means no restriction,
+  is written as 99.99 and would skew an average. A name that starts with `=` is written as it is,
+  and a spreadsheet would run it. Marking either would change what the record says.
 
 ## Rules that must always hold
 1. Every rating that doesn't fit its structure's type is reported, with its record and field, and a
@@ -31,3 +46,4 @@
 - A layout is refused if it lists item 5A, 8, 43, 43B or one of 58 to 62 twice or as a number, or
   gives one of them other than 8 a width that isn't the guide's.
 - A note in the report doesn't change the exit code.
+- If the CSV's reader goes away, as with `| head`, the run ends quietly with 141.
