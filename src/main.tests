@@ -218,6 +218,67 @@ test "a table may pick a few fields, and the report says what went unchecked" wi
   })
 }
 
+const named_table = """
+  item,heading,start,end,decimals
+  8,id,1,4,
+  43B,type,5,6,
+  58,deck,7,7,
+  59,sup,8,8,
+  60,sub,9,9,
+  62,cul,10,10,
+  6A,name,11,18,
+  """
+
+const named_headings = "line,id,type,deck,sup,sub,cul,name,suspect_fields\n"
+
+test "a slip in the type's item doesn't let a culvert's ratings pass unchecked" with scenarios {
+  with_tool(() => {
+    write_file("table", named_table.replace("43B", "43 B"))
+    expect run_command("--layout table", input: "000119777NONEIL   \n") == CommandResult {
+      exit_code: 1,
+      stdout: "{named_headings}1,0001,19,7,7,7,N,ONEIL,\n",
+      stderr: """
+        note: ratings weren't fully checked, as the layout lacks item 43B
+        1 line read: 1 converted (0 suspect), 0 malformed
+
+        """,
+    }
+  })
+}
+
+test "a table with only some of the ratings fails, even on an empty file" with scenarios {
+  (rows, input, output, lacking) = each(
+    (
+      "43,type,5,7,\n58,deck,8,8,\n59,sup,9,9,\n60,sub,10,10,\n",
+      "0001302777\n",
+      "line,id,type,deck,sup,sub,suspect_fields\n1,0001,302,7,7,7,\n",
+      "62",
+    ),
+    ("62,cul,5,5,\n", "", "line,id,cul,suspect_fields\n", "43B, 58, 59, 60"),
+  )
+  with_tool(() => {
+    write_file("table", "{table_header}8,id,1,4,\n{rows}")
+    ran = run_command("--layout table", input: input)
+    expect ran.exit_code == 1 and ran.stdout == output
+    expect ran.stderr.contains("the layout lacks item {lacking}\n")
+  })
+}
+
+test "a table with none of the four ratings only converts, and passes with a note" with scenarios {
+  with_tool(() => {
+    rows = "8,id,1,4,\n43B,type,5,6,\n,deck,7,7,\n61,channel,8,8,\n49,length_m,9,14,1\n"
+    write_file("table", table_header + rows)
+    expect run_command("--layout table", input: "00011978000355\n") == CommandResult {
+      stdout: "line,id,type,deck,channel,length_m,suspect_fields\n1,0001,19,7,8,35.5,\n",
+      stderr: """
+        note: ratings weren't fully checked, as the layout lacks item 58, 59, 60, 62
+        1 line read: 1 converted (0 suspect), 0 malformed
+
+        """,
+    }
+  })
+}
+
 test "a damaged line doesn't pass for a record of the table's other length" with scenarios {
   good = structure("02", "7658N")
   half = good.first_chars(216)
