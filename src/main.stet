@@ -44,6 +44,11 @@ fn run(options: Options) -> u8 {
     result == if nothing_was_found() and lengths_agree() { 0 } else { 1 }
   }
 
+  // The harm would be a pass from a table that lists a rating, but can't check all four by type.
+  claim if succeeds and result == 0 {
+    every convert(_, used, _) returned _ { checks_all_or_none(used) }
+  }
+
   // It can't get there by skipping the conversion, or by using a table that wasn't asked for.
   claim if succeeds and not options.print_layout {
     convert_lines.calls.size == 1 and convert_lines returned _
@@ -76,6 +81,19 @@ spec fn nothing_was_found() -> Bool {
 spec fn lengths_agree() -> Bool {
   every Line.new returned one {
     every Line.new returned other { one.length == other.length }
+  }
+}
+
+spec fn lists(used: Layout, item: Str) -> Bool {
+  any field in used.fields { field.item == item }
+}
+
+spec fn checks_all_or_none(used: Layout) -> Bool {
+  (deck, superstructure) = (lists(used, "58"), lists(used, "59"))
+  (substructure, culvert) = (lists(used, "60"), lists(used, "62"))
+  has_type = lists(used, "43") or lists(used, "43B")
+  if deck or superstructure or substructure or culvert {
+    deck and superstructure and substructure and culvert and has_type
   }
 }
 
