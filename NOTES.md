@@ -12,9 +12,6 @@
   length and 432. A file with both is reported, but one whose every line is wrong in the same way
   isn't: 36 records of 12 columns with no line ends pass as one record. The alternative is to need
   `--record-length 432` for a table that picks a few fields from the guide's record.
-- **Should a run pass if its table lacks the type or a rating?** It exits with 0 and a note, so a
-  slip such as item `43 B` lets every mismatch past a script that only reads the exit code. Exiting
-  with 1 would fail every table that's only meant to convert.
 - **Is a column a character or a byte?** Here it's a character. So a UTF-8 record with an accent is
   malformed if it was padded to 432 bytes, and so is a Latin-1 record that happens to be valid
   UTF-8, as with `É½`. Accepting either count would let such a line lose a character unnoticed.
@@ -33,6 +30,8 @@
 5. A malformed line is reported, and changes nothing about the lines after it.
 6. No line vanishes: each one becomes a row, or is reported as malformed.
 7. A file whose lines differ in length never passes.
+8. A run never exits with 0 if its table lists one of the four ratings (58, 59, 60 and 62), but
+   lacks another or the type.
 
 ## Other rules
 - An empty line is malformed. An empty file gives just the headings, and exits with 0.
@@ -45,5 +44,5 @@
 - A layout's items match without regard to case or leading zeros, so 043b is 43B.
 - A layout is refused if it lists item 5A, 8, 43, 43B or one of 58 to 62 twice or as a number, or
   gives one of them other than 8 a width that isn't the guide's.
-- A note in the report doesn't change the exit code.
+- `--print-layout` converts nothing and reads no table, so it exits with 0 even beside `--layout`.
 - If the CSV's reader goes away, as with `| head`, the run ends quietly with 141.

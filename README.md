@@ -8,8 +8,9 @@ structure's type.
     out/nbi examples/bridges.txt > bridges.csv 2> report.txt
 
 The CSV goes to standard output, and the report to standard error. With no file, it reads standard
-input. It exits with 0 if it found nothing, 1 if it found a suspect record or a malformed line, and 2
-if it couldn't finish. The made-up records in examples/ give this report:
+input. It exits with 0 if it found nothing, and 2 if it couldn't finish. It exits with 1 if it found
+a suspect record or a malformed line, or if your table lists a rating but can't check them all. The
+made-up records in examples/ give this report:
 
     line 2, structure "000000000000102": deck_rating (item 58, column 259) is "6", but a culvert should have N
     line 2, structure "000000000000102": culvert_rating (item 62, column 263) is "N", but a culvert should have a rating from 0 to 9
@@ -63,7 +64,12 @@ Your table replaces the built-in one. It's a CSV with a row for each field, and 
 A line may end at your table's last column, or at column 432 if that's later, unless you give
 `--record-length`. A file with lines of both lengths has a malformed one among its rows, so the
 report names the first of each and the run exits with 1. Run it again with `--record-length` to find
-them all. If the table lacks the type or one of the four ratings, the report says so.
+them all.
+
+If the table lacks the type (43 or 43B) or one of the four ratings (58, 59, 60 and 62), the report
+has a note that says so. If it lists any of the four, the run then exits with 1, whatever the input
+holds. A table that lists none of them is one for converting, and can still exit with 0. Item 61
+doesn't count either way. To convert a rating without the check, leave its `item` empty.
 
 ## What's proved, and what's only tested
 **Proved, for any line and any table that's accepted:**
@@ -81,7 +87,8 @@ them all. If the table lacks the type or one of the four ratings, the report say
   Any other line is reported as malformed. Working that out uses no other line, and can't crash.
 - A conversion that finishes has used the table that you chose, has read to the end of the input,
   has passed each line's row and findings to be written, and has counted them correctly. It gives 0
-  if there were no findings or malformed lines and all the lines had one length, and otherwise 1.
+  if there were no findings or malformed lines, all the lines had one length, and the table lists
+  either the type and all four ratings, or none of the four. Otherwise it gives 1.
 
 **Where the proofs stop.** They start from a line's bytes and from a table's row once it's been read
 as CSV, and end where a row or a finding is passed to be written. So these are only tested:

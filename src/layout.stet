@@ -216,7 +216,21 @@ fn Layout.add_known(edit self, take field: Field, known: KnownItem) {
   @fields.push(field)
 }
 
-pub fn Layout.has_item(self, item: Str) -> Bool { @fields.any(field => field.item == item) }
+fn Layout.has_item(self, item: Str) -> Bool { @fields.any(field => field.item == item) }
+
+// The ratings that are checked against the type. The channel's doesn't depend on it.
+const rating_items: List<Text> = ["58", "59", "60", "62"]
+
+// The items that the check of the ratings needs, and that this layout lacks.
+pub fn Layout.missing_items(self) -> List<Text> {
+  ratings = rating_items.filter(item => not @has_item(item))
+  if @design is none { ["43B"] + ratings } else { ratings }
+}
+
+// True if the layout lists a rating, but can't check them all. One that lists none only converts.
+pub fn Layout.has_partial_check(self) -> Bool {
+  rating_items.any(item => @has_item(item)) and not @missing_items().is_empty()
+}
 
 pub fn Layout.headings(self) -> List<Text> {
   claim result.size == @fields.size + 2

@@ -12,7 +12,8 @@ const exit_findings: u8 = 1
 const exit_trouble: u8 = 2
 
 // Converts fixed-width National Bridge Inventory records to CSV on standard output, and reports
-// suspect records on standard error. Exits with 1 if there are any, and with 2 if it can't finish.
+// suspect records on standard error. Exits with 1 if there are any, or if the table lists a rating
+// but lacks another or the type, and with 2 if it can't finish.
 data Options {
   file: cli.FileOrDash?,   // the records; standard input if left out
   layout: cli.File?,       // use this table of columns and decimals, in place of the built-in one
@@ -38,15 +39,11 @@ fn main() -> u8 {
 }
 
 fn run(options: Options) -> u8 {
-  // A run that finishes exits with 0 if no line had anything to report, and all the lines had one
-  // length. Otherwise it exits with 1.
+  // A run that finishes exits with 0 if no line had anything to report, all the lines had one
+  // length, and its table checks either all four ratings or none. Otherwise it exits with 1.
   claim if succeeds {
-    result == if nothing_was_found() and lengths_agree() { 0 } else { 1 }
-  }
-
-  // The harm would be a pass from a table that lists a rating, but can't check all four by type.
-  claim if succeeds and result == 0 {
-    every convert(_, used, _) returned _ { checks_all_or_none(used) }
+    table_passes = every convert(_, used, _) returned _ { checks_all_or_none(used) }
+    result == if nothing_was_found() and lengths_agree() and table_passes { 0 } else { 1 }
   }
 
   // It can't get there by skipping the conversion, or by using a table that wasn't asked for.
@@ -71,7 +68,7 @@ fn run(options: Options) -> u8 {
   lengths = record_lengths(chosen, options.record_length)
   totals = convert(io.reader_or_stdin(options.file?.path()), chosen, lengths)
   write_report((report.notes(chosen, totals) + [totals.summary()]).join("\n"))
-  if totals.is_clean() { 0 } else { exit_findings }
+  if totals.is_clean() and not chosen.has_partial_check() { 0 } else { exit_findings }
 }
 
 spec fn nothing_was_found() -> Bool {

@@ -208,6 +208,7 @@ test "a table may pick a few fields, and the report says what went unchecked" wi
   with_tool(() => {
     write_file("table", "{table_header}49,length,223,228,1\n58,deck,259,259,\n")
     expect run_command("in --layout table") == CommandResult {
+      exit_code: 1,
       stdout: "line,length,deck,suspect_fields\n1,35.5,7,\n",
       stderr: """
         note: ratings weren't fully checked, as the layout lacks item 43B, 59, 60, 62

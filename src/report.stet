@@ -45,17 +45,12 @@ pub fn Totals.summary(self) -> Text {
   "{lines} read: {converted}, {@malformed.with_commas()} malformed"
 }
 
-const checked_items: List<Text> = ["43B", "58", "59", "60", "62"]
-
 // Remarks on the run as a whole, so that a report with no findings can't be mistaken for a pass.
 pub fn notes(layout: Layout, totals: Totals) -> List<Text> {
   var remarks = List<Text>()
   if totals.mixed_lengths() is some(mixed) { remarks.push(mixed) }
 
-  missing = checked_items.filter(item => {
-    if item == "43B" { layout.design is none } else { not layout.has_item(item) }
-  })
-
+  missing = layout.missing_items()
   if not missing.is_empty() {
     remarks.push(
       "note: ratings weren't fully checked, as the layout lacks item {missing.join(", ")}"
