@@ -280,6 +280,31 @@ test "a table with none of the four ratings only converts, and passes with a not
   })
 }
 
+test "a name from a Windows file keeps its quotes and dashes" with scenarios {
+  (written, name) = each(
+    (concat(["O", [0x92], "NEIL  "]), "O’NEIL"),
+    (concat([[0x93], "A", [0x96, 0xd1, 0x94, 0x80], "  "]), "“A–Ñ”€"),
+  )
+  with_tool(() => {
+    write_file("table", named_table)
+    expect run_command("--layout table", input: concat(["000102777N", written])) == CommandResult {
+      stdout: "{named_headings}1,0001,02,7,7,7,N,{name},\n",
+      stderr: "1 line read: 1 converted (0 suspect), 0 malformed\n",
+    }
+  })
+}
+
+test "an unassigned Windows byte is a control character, as U+0092 is in UTF-8" with scenarios {
+  stray = each([0x81], [0x8d], [0x8f], [0x90], [0x9d], copy "\u{92}".bytes)
+  with_tool(() => {
+    write_file("table", named_table)
+    input = concat(["000102777NO’NEIL  \n000202777NO", stray, "NEIL  \n"])
+    ran = run_command("--layout table", input: input)
+    expect ran.exit_code == 1 and ran.stderr.contains("shouldn't have control characters")
+    expect ran.stdout == "{named_headings}1,0001,02,7,7,7,N,O’NEIL,\n2,0002,02,7,7,7,N,,name\n"
+  })
+}
+
 test "a damaged line doesn't pass for a record of the table's other length" with scenarios {
   good = structure("02", "7658N")
   half = good.first_chars(216)
