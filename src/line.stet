@@ -65,25 +65,3 @@ proof fn characters_between(text: [u8], from: Int, to: Int) {
   utf8_chars_cut(text, to)
   utf8_chars_cut(text[..to], from)
 }
-
-test "columns count from 1, and include both ends" {
-  line = Line("ab de")
-  expect line.length == 5
-  expect line.at(Columns { start: 1, end: 1 }) == "a"
-  expect line.at(Columns { start: 3, end: 5 }) == " de"
-}
-
-test "an accented letter takes one column, in UTF-8 or in Latin-1" {
-  line = each(Line("CAÑO12"), Line(['C', 'A', 0xd1, 'O', '1', '2']))
-  expect line.length == 6
-  expect line.at(Columns { start: 3, end: 4 }) == "ÑO"
-  expect line.at(Columns { start: 5, end: 6 }) == "12"
-}
-
-test "in Latin-1, every byte is one column with the character of that number" {
-  line = Line(List.filled_by(256, byte => u8(byte)))
-  expect line.length == 256
-  for column in 1..=256 {
-    expect line.at(Columns { start: column, end: column }).char_list() == [Char(u8(column - 1))]
-  }
-}

@@ -8,6 +8,7 @@ table Id     | text: Str | cell: Str | in_report: Str {
   padded     | " 0 "     | "0"       | `, structure "0"`
   blank      | "   "     | ""        | ""
   accented   | "Ñ01"     | "Ñ01"     | `, structure "Ñ01"`
+  curly      | "“0”"     | "“0”"     | `, structure "“0”"`
   with_comma | "1,2"     | `"1,2"`   | `, structure "1,2"`
   with_quote | `1"2`     | `"1""2"`  | `, structure "1\"2"`
 }
@@ -53,7 +54,7 @@ data Sample {
   marks: [Mark; 5],
   depth: Depth,
   damage: Damage,
-  is_latin1: Bool,
+  is_windows: Bool,
   has_cr: Bool,
   has_byte_order_mark: Bool,
 }
@@ -159,13 +160,19 @@ fn line_text(sample: Sample, first: Int) -> Text {
   }
 }
 
+table windows_byte(char: Char) -> u8 {
+  '“'  => 0x93
+  '”'  => 0x94
+  else => u8(Int(char))
+}
+
 fn file_bytes(samples: [Sample], first: Int) -> List<u8> {
   var bytes = List<u8>()
   for sample in samples {
     text = line_text(sample, first) + if sample.has_cr { "\r\n" } else { "\n" }
     if sample.has_byte_order_mark { bytes.extend("\u{feff}") }
-    if sample.is_latin1 {
-      for char in text.chars { bytes.push(u8(Int(char))) }
+    if sample.is_windows {
+      for char in text.chars { bytes.push(windows_byte(char)) }
     } else {
       bytes.extend(text)
     }
