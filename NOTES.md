@@ -13,10 +13,8 @@
   isn't: 36 records of 12 columns with no line ends pass as one record. The alternative is to need
   `--record-length 432` for a table that picks a few fields from the guide's record.
 - **Is a column a character or a byte?** Here it's a character. So a UTF-8 record with an accent is
-  malformed if it was padded to 432 bytes, and so is a Latin-1 record that happens to be valid
+  malformed if it was padded to 432 bytes, and so is a Windows record that happens to be valid
   UTF-8, as with `É½`. Accepting either count would let such a line lose a character unnoticed.
-- **Are older files in Latin-1 or Windows-1252?** Here it's Latin-1, so the curly quote in a Windows
-  file's `O’NEIL` is a control character. The field is reported, and its cell is left empty.
 - **Should special values and formulas be marked?** A clearance of 9999, which means no restriction,
   is written as 99.99 and would skew an average. A name that starts with `=` is written as it is,
   and a spreadsheet would run it. Marking either would change what the record says.
@@ -32,13 +30,16 @@
 7. A file whose lines differ in length never passes.
 8. A run never exits with 0 if its table lists one of the four ratings (58, 59, 60 and 62), but
    lacks another or the type.
+9. In a line that isn't UTF-8, every byte after any byte-order marks is one column, and stands for
+   its Windows-1252 character.
 
 ## Other rules
 - An empty line is malformed. An empty file gives just the headings, and exits with 0.
 - Lines end in LF or CR LF. The CSV is UTF-8, with LF.
 - A UTF-8 byte-order mark is dropped from the start of any line, so files can be joined.
 - A lower-case n isn't N.
-- A field with a control character, such as a tab, is reported, and its cell is left empty.
+- A field with a control character, such as a tab, is reported, and its cell is left empty. The
+  five bytes that Windows-1252 leaves unassigned (81, 8D, 8F, 90 and 9D) are control characters.
 - A layout's fields may overlap. Its headings must differ, can't contain `;`, and can't be `line` or
   `suspect_fields`.
 - A layout's items match without regard to case or leading zeros, so 043b is 43B.

@@ -37,7 +37,7 @@ last, `suspect_fields`, names the fields that the report mentions, with `;` betw
 - A channel rating (61) that isn't 0 to 9 or N, and a type that isn't 00 to 22.
 - A malformed line, which is one of the wrong length. It gets no row. A record has 432 columns. For
   files with extra columns at the end, give their length, as in `--record-length 445`. A column is
-  one character, and a line that isn't UTF-8 is read as Latin-1.
+  one character, and a line that isn't UTF-8 is read as Windows-1252.
 
 ## What's covered, and what's left out
 The built-in table has every item in columns 1 to 389, and the sufficiency rating. It was written
@@ -73,7 +73,8 @@ doesn't count either way. To convert a rating without the check, leave its `item
 
 ## What's proved, and what's only tested
 **Proved, for any line and any table that's accepted:**
-- A field is the characters in its own columns, even after an accented letter.
+- A field is the characters in its own columns, even after an accented letter. In a line that isn't
+  UTF-8, each byte is one column, and its character depends on that byte alone.
 - A rating is suspect exactly when the characters in its column, the type's and item 5A's break the
   rules above. Only 19 is a culvert, and only 2 or A to Z excuses a blank. A type that isn't 00 to
   22 is suspect. Items 58 to 62 are checked wherever the table puts them.
@@ -96,7 +97,8 @@ as CSV, and end where a row or a finding is passed to be written. So these are o
   sample record. That was written without the guide too, so it catches a later slip, and not a wrong
   memory.
 - Reading the options and a table's CSV, which tables are refused, and which lengths are accepted.
-- Splitting the input into lines, and decoding Latin-1.
+- Splitting the input into lines.
+- Which character each byte stands for in Windows-1252. All 256 are tested.
 - The CSV's quoting and line endings, and that its heading row is written.
 - How the report quotes a structure number, what a finding says after it names its field, the notes,
   the line about mixed lengths, and the summary's wording.

@@ -16,19 +16,45 @@ pub spec fn Line.written_in(self, columns: Columns) -> [Int] {
   if columns.end <= @length { @characters()[columns.start - 1..columns.end] } else { [] }
 }
 
-// Older files are in Latin-1, so that's how a line that isn't UTF-8 is read. Any line may start
-// with a byte-order mark, as one does where files were joined, and that takes no column.
+// Older files are in Windows-1252, so that's how a line that isn't UTF-8 is read. Any line may
+// start with a byte-order mark, as one does where files were joined, and that takes no column.
 pub fn Line.new(raw: [u8]) -> Line {
   spec content = if raw is [0xef, 0xbb, 0xbf, ..] { raw[3..] } else { raw }
   claim if is_utf8(content) { result.characters() == utf8_chars(content) }
-
-  // Text.from_latin1 promises nothing about its characters, so this one can't be proved.
-  tested claim if not is_utf8(content) { result.characters() == content.map(byte => Int(byte)) }
+  claim if not is_utf8(content) {
+    result.characters() == content.map(byte => Int(windows_character(byte)))
+  }
 
   bytes = raw.strip_prefix("\u{feff}") else raw
-  text: Text = if bytes.utf8() is some(valid) { valid } else { Text.from_latin1(bytes) }
+  text: Text = if bytes.utf8() is some(valid) { valid } else { from_windows_1252(bytes) }
   length = text.char_count()
   Line { text, length }
+}
+
+// Bytes 80 to 9F in Windows-1252. The five that it leaves unassigned stay control characters.
+const windows_extras: [Char; 32] = [
+  '€', '\u{81}', '‚', 'ƒ', '„', '…', '†', '‡',
+  'ˆ', '‰', 'Š', '‹', 'Œ', '\u{8d}', 'Ž', '\u{8f}',
+  '\u{90}', '‘', '’', '“', '”', '•', '–', '—',
+  '˜', '™', 'š', '›', 'œ', '\u{9d}', 'ž', 'Ÿ',
+]
+
+fn windows_character(byte: u8) -> Char {
+  if byte is 0x80..=0x9f { windows_extras[byte - 0x80] } else { Char(byte) }
+}
+
+fn from_windows_1252(bytes: [u8]) -> Text {
+  claim utf8_chars(result) == bytes.map(byte => Int(windows_character(byte)))
+
+  var text = ""
+  for at, byte in bytes {
+    invariant utf8_chars(text) == bytes[..at].map(each => Int(windows_character(each)))
+
+    proof utf8_push(text, Int(windows_character(byte)))
+    text.push_char(windows_character(byte))
+  }
+
+  text
 }
 
 // Returns what's in these columns, which have to be inside the line, with its blanks.
