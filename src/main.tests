@@ -305,6 +305,46 @@ test "an unassigned Windows byte is a control character, as U+0092 is in UTF-8" 
   })
 }
 
+test "a file that holds only a byte-order mark is empty" with scenarios {
+  with_tool(() => {
+    write_file("table", named_table)
+    write_file("empty", "\u{feff}")
+    expect run_command("--layout table empty") == CommandResult {
+      stdout: named_headings,
+      stderr: "0 lines read: 0 converted (0 suspect), 0 malformed\n",
+    }
+  })
+}
+
+test "empty files with a byte-order mark can be joined to others" with scenarios {
+  empty = "\u{feff}"
+  (ash, elk) = ("\u{feff}000102777NASH RUN \r\n", "\u{feff}000219NNN6ELK RUN \r\n")
+  with_tool(() => {
+    write_file("table", named_table)
+    expect run_command("--layout table", input: concat([ash, empty, empty, elk, empty, empty]))
+      == CommandResult {
+        stdout: "{named_headings}1,0001,02,7,7,7,N,ASH RUN,\n2,0002,19,N,N,N,6,ELK RUN,\n",
+        stderr: "2 lines read: 2 converted (0 suspect), 0 malformed\n",
+      }
+  })
+}
+
+test "byte-order marks before a line end are an empty line, which is malformed" with scenarios {
+  with_tool(() => {
+    write_file("table", named_table)
+    input = "000102777NASH RUN \n\u{feff}\u{feff}\n000219NNN6ELK RUN \n"
+    expect run_command("--layout table", input: input) == CommandResult {
+      exit_code: 1,
+      stdout: "{named_headings}1,0001,02,7,7,7,N,ASH RUN,\n3,0002,19,N,N,N,6,ELK RUN,\n",
+      stderr: """
+        line 2: malformed, not converted: it has 0 columns, but a record has 18 or 432
+        3 lines read: 2 converted (0 suspect), 1 malformed
+
+        """,
+    }
+  })
+}
+
 test "a damaged line doesn't pass for a record of the table's other length" with scenarios {
   good = structure("02", "7658N")
   half = good.first_chars(216)
