@@ -47,6 +47,8 @@ table Mark  | text: Str {
 
 type Damage = intact | padded | shortened | lengthened | emptied
 
+type MarkCount = Int where 0 <= it <= 3
+
 data Sample {
   id: Id,
   route: Route,
@@ -56,7 +58,7 @@ data Sample {
   damage: Damage,
   is_windows: Bool,
   has_cr: Bool,
-  has_byte_order_mark: Bool,
+  byte_order_marks: MarkCount,
 }
 
 type Samples = List<Sample> where it.size <= 8
@@ -170,7 +172,7 @@ fn file_bytes(samples: [Sample], first: Int) -> List<u8> {
   var bytes = List<u8>()
   for sample in samples {
     text = line_text(sample, first) + if sample.has_cr { "\r\n" } else { "\n" }
-    if sample.has_byte_order_mark { bytes.extend("\u{feff}") }
+    bytes.extend("\u{feff}".repeat(sample.byte_order_marks))
     if sample.is_windows {
       for char in text.chars { bytes.push(windows_byte(char)) }
     } else {
@@ -238,5 +240,29 @@ test "the CSV and the report match the model" (samples: Samples, first: First) w
   scenarios.run(main.main, autostart: false, () => {
     write_file("table", table_text(first))
     expect run_command("--layout table", input: file_bytes(samples, first)) == model(samples, first)
+  })
+}
+
+// What a line may hold, including the parts of a byte-order mark.
+table Piece   | bytes: [u8] {
+  record      | "0071027658N1230"
+  short       | "071027658N1230"
+  cr          | "\r"
+  mark_start  | [0xef]
+  mark_middle | [0xbb]
+  mark_end    | [0xbf]
+}
+
+type Pieces = List<Piece> where it.size <= 3
+type MarkedLines = List<(MarkCount, Pieces)> where it.size <= 5
+
+// The last line has no line end, so if it has no pieces, its marks are at the very end.
+test "byte-order marks at the start of a line change nothing" (lines: MarkedLines) with scenarios {
+  plain = lines.map(line => line.1.flat_map(piece => copy piece.bytes))
+  marked = List.filled_by(lines.size, at => concat(["\u{feff}".repeat(lines[at].0), plain[at]]))
+  scenarios.run(main.main, autostart: false, () => {
+    write_file("table", table_text(0))
+    expect run_command("--layout table", input: marked.join("\n"))
+      == run_command("--layout table", input: plain.join("\n"))
   })
 }
