@@ -32,11 +32,14 @@
    lacks another or the type.
 9. In a line that isn't UTF-8, every byte after any byte-order marks is one column, and stands for
    its Windows-1252 character.
+10. Byte-order marks at the start of a line change nothing in the CSV, the report or the exit code.
 
 ## Other rules
 - An empty line is malformed. An empty file gives just the headings, and exits with 0.
 - Lines end in LF or CR LF. The CSV is UTF-8, with LF.
-- A UTF-8 byte-order mark is dropped from the start of any line, so files can be joined.
+- All the UTF-8 byte-order marks at the start of a line are dropped, so files can be joined. Marks
+  after the last line end, or alone in a file, aren't a line. Marks and then a line end are an empty
+  line.
 - A lower-case n isn't N.
 - A field with a control character, such as a tab, is reported, and its cell is left empty. The
   five bytes that Windows-1252 leaves unassigned (81, 8D, 8F, 90 and 9D) are control characters.

@@ -84,6 +84,8 @@ doesn't count either way. To convert a rating without the check, leave its `item
 - Each suspect field gets one finding, and no other field does. It opens with the record's line and
   structure number, and the field's heading, item and columns. `suspect_fields` names the same
   fields.
+- A line isn't read until the byte-order marks before it have been skipped, however many. Skipping a
+  mark takes nothing else with it.
 - A line of an accepted length gets a row, with its line number and each cell under its own heading.
   Any other line is reported as malformed. Working that out uses no other line, and can't crash.
 - A conversion that finishes has used the table that you chose, has read to the end of the input,
@@ -91,13 +93,14 @@ doesn't count either way. To convert a rating without the check, leave its `item
   if there were no findings or malformed lines, all the lines had one length, and the table lists
   either the type and all four ratings, or none of the four. Otherwise it gives 1.
 
-**Where the proofs stop.** They start from a line's bytes and from a table's row once it's been read
-as CSV, and end where a row or a finding is passed to be written. So these are only tested:
+**Where the proofs stop.** Apart from the marks, they start from a line's bytes and from a table's
+row once it's been read as CSV, and end where a row or a finding is passed to be written. So these
+are only tested:
 - The built-in table. Each row's item, heading, columns, kind and decimals are tested against a
   sample record. That was written without the guide too, so it catches a later slip, and not a wrong
   memory.
 - Reading the options and a table's CSV, which tables are refused, and which lengths are accepted.
-- Splitting the input into lines.
+- Splitting the input into lines, and so that a file gives the same results with marks as without.
 - Which character each byte stands for in Windows-1252. All 256 are tested.
 - The CSV's quoting and line endings, and that its heading row is written.
 - How the report quotes a structure number, what a finding says after it names its field, the notes,

@@ -16,16 +16,13 @@ pub spec fn Line.written_in(self, columns: Columns) -> [Int] {
   if columns.end <= @length { @characters()[columns.start - 1..columns.end] } else { [] }
 }
 
-// Older files are in Windows-1252, so that's how a line that isn't UTF-8 is read. Any line may
-// start with a byte-order mark, as one does where files were joined, and that takes no column.
-pub fn Line.new(raw: [u8]) -> Line {
-  spec content = if raw is [0xef, 0xbb, 0xbf, ..] { raw[3..] } else { raw }
-  claim if is_utf8(content) { result.characters() == utf8_chars(content) }
-  claim if not is_utf8(content) {
-    result.characters() == content.map(byte => Int(windows_character(byte)))
+// Older files are in Windows-1252, so that's how a line that isn't UTF-8 is read.
+pub fn Line.new(bytes: [u8]) -> Line {
+  claim if is_utf8(bytes) { result.characters() == utf8_chars(bytes) }
+  claim if not is_utf8(bytes) {
+    result.characters() == bytes.map(byte => Int(windows_character(byte)))
   }
 
-  bytes = raw.strip_prefix("\u{feff}") else raw
   text: Text = if bytes.utf8() is some(valid) { valid } else { from_windows_1252(bytes) }
   length = text.char_count()
   Line { text, length }

@@ -34,5 +34,5 @@ test "in Windows-1252, each of the 256 bytes is one column with its own characte
 }
 
 test "one byte that isn't UTF-8 makes the whole line Windows-1252" (text: Text, rest: List<u8>) {
-  expect_windows_1252(concat(["0", text, [0x92], rest]))
+  expect_windows_1252(concat([text, [0x92], rest]))
 }

@@ -10,6 +10,7 @@ import ./report { Totals }
 
 const exit_findings: u8 = 1
 const exit_trouble: u8 = 2
+const byte_order_mark: [u8] = "\u{feff}"
 
 // Converts fixed-width National Bridge Inventory records to CSV on standard output, and reports
 // suspect records on standard error. Exits with 1 if there are any, or if the table lists a rating
@@ -180,7 +181,7 @@ fn convert_lines(
   claim if succeeds and result.malformed == 0 { (result.first_unlike is none) == lengths_agree() }
 
   var totals = Totals {}
-  while input.read_line() is some(bytes) {
+  while next_line(edit input) is some(bytes) {
     invariant totals.converted + totals.malformed == io.Reader.read_line.calls.size
     invariant if totals.malformed == 0 and totals.first_unlike is none {
       every Line.new returned seen { totals.first is some(first) and seen.length == first.length }
@@ -205,6 +206,43 @@ fn convert_lines(
   }
 
   totals
+}
+
+// Any line may start with byte-order marks, as where files were joined. They're skipped before the
+// line is read, so those at the very end of the input make no line.
+fn next_line(edit input: io.Reader) -> List<u8>? {
+  claim before io.Reader.read_line(_, _) { last skip_mark returned false }
+
+  while skip_mark(edit input) {}
+  input.read_line()
+}
+
+// Returns false if there's none. It asks for a byte at a time, so that a short line from a pipe
+// needn't wait for the next.
+fn skip_mark(edit input: io.Reader) -> Bool {
+  claim never uses files except [files.read]
+
+  // It skips a mark if that's what the input holds next, and it never skips anything else.
+  spec start = (old input).position()
+  claim if succeeds {
+    input.position() == start + if result { 3 } else { 0 }
+  }
+
+  claim every contents: List<u8> {
+    if succeeds and io.holds(input.name, contents) {
+      end = min(contents.size, input.end)
+      result == (start <= end and contents[start..end] is [0xef, 0xbb, 0xbf, ..])
+    }
+  }
+
+  for at, byte in byte_order_mark {
+    invariant input.buffered().starts_with(byte_order_mark[..at])
+
+    if input.fill(at + 1) <= at or input.buffered()[at] != byte { return false }
+  }
+
+  input.skip(byte_order_mark.size)
+  true
 }
 
 fn write_row(cells: [Text], add: fn([u8]) fails io.Error) {

@@ -44,6 +44,12 @@ expect_exit 1 "$PROGRAM" long
 expect_text err 'line 1: malformed, not converted: it has 20,000,000 columns'
 expect_text out '2,014,000000000012345,1,'
 
+# Byte-order marks are dropped however many there are, even where a read ends inside one.
+marks() { yes "$(printf '\357\273\277')" | head -n 1000000 | tr -d '\n'; }
+{ marks; record 19 NNN87; marks; record 19 NNN87; marks; } > marked
+expect_exit 0 "$PROGRAM" marked
+expect_text err '2 lines read: 2 converted (0 suspect), 0 malformed'
+
 expect_exit 2 "$PROGRAM" --record-length 0 in
 expect_exit 2 "$PROGRAM" missing
 expect_text err 'no such file or folder'
