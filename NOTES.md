@@ -1,23 +1,7 @@
 # Notes
 
 ## Open questions
-- **Do the built-in columns match the owner's files?** They were written from knowledge of the 1995
-  guide, with no copy of it and no real file at hand. Compare src/guide_1995.csv with its Appendix E.
-- **Should a route that passes under a structure have ratings?** SPEC.md makes no exception, but the
-  guide doesn't ask for ratings in those records (item 5A is 2, or A to Z). So a blank rating there
-  isn't reported. One that's written is checked like any other.
-- **Is a line of another length always malformed?** Here it is, even if it only lost trailing blanks,
-  since that looks the same as a line that lost a character and has shifted.
-- **Should a table accept only one length?** A table that ends before column 432 accepts its own
-  length and 432. A file with both is reported, but one whose every line is wrong in the same way
-  isn't: 36 records of 12 columns with no line ends pass as one record. The alternative is to need
-  `--record-length 432` for a table that picks a few fields from the guide's record.
-- **Is a column a character or a byte?** Here it's a character. So a UTF-8 record with an accent is
-  malformed if it was padded to 432 bytes, and so is a Windows record that happens to be valid
-  UTF-8, as with `É½`. Accepting either count would let such a line lose a character unnoticed.
-- **Should special values and formulas be marked?** A clearance of 9999, which means no restriction,
-  is written as 99.99 and would skew an average. A name that starts with `=` is written as it is,
-  and a spreadsheet would run it. Marking either would change what the record says.
+None.
 
 ## Rules that must always hold
 1. Every rating that doesn't fit its structure's type is reported, with its record and field, and a

@@ -33,18 +33,24 @@ last, `suspect_fields`, names the fields that the report mentions, with `;` betw
 | any other two digits | 0 to 9 | N |
 
 - Each rating that breaks this table, including a blank one. But the record of a route *under* a
-  structure (item 5A is 2, or A to Z) may leave its ratings blank, as the guide allows.
+  structure (item 5A is 2, or A to Z) may leave its ratings blank, as the guide allows. One that's
+  written there is checked like any other.
 - A channel rating (61) that isn't 0 to 9 or N, and a type that isn't 00 to 22.
-- A malformed line, which is one of the wrong length. It gets no row. A record has 432 columns. For
-  files with extra columns at the end, give their length, as in `--record-length 445`. A column is
-  one character, and a line that isn't UTF-8 is read as Windows-1252.
+- A malformed line, which is one of the wrong length, even if it only lost trailing blanks. It gets
+  no row. A record has 432 columns. For files with extra columns at the end, give their length, as
+  in `--record-length 445`.
+
+A column is one character. A line that's valid UTF-8 is read as UTF-8, and any other as
+Windows-1252. So a UTF-8 record with an accent is malformed if it was padded to 432 bytes. So is a
+Windows-1252 record that happens to be valid UTF-8, as when `JOSÉ’S` is all that isn't ASCII.
 
 ## What's covered, and what's left out
 The built-in table has every item in columns 1 to 389, and the sufficiency rating. It was written
 without a copy of the guide or a real file at hand, so compare `out/nbi --print-layout` with the
 guide before you rely on it. Left out are:
 - Columns 390 to 428, which are for FHWA's own use, and any after 432.
-- What codes mean. That goes for special values too: a clearance of 9999 is written as 99.99.
+- What codes mean. That goes for special values too: a clearance of 9999, which means no
+  restriction, is written as 99.99, and would skew an average.
 - Decimal degrees, which wouldn't be exact. Latitude and longitude each get three columns.
 - Checks on other items' codes and ranges, and the later SNBI and comma-delimited formats.
 
@@ -64,7 +70,8 @@ Your table replaces the built-in one. It's a CSV with a row for each field, and 
 A line may end at your table's last column, or at column 432 if that's later, unless you give
 `--record-length`. A file with lines of both lengths has a malformed one among its rows, so the
 report names the first of each and the run exits with 1. Run it again with `--record-length` to find
-them all.
+them all. Without that option, a file whose every line is wrong in the same way can pass: 36 records
+of 12 columns with no line ends are taken for one record.
 
 If the table lacks the type (43 or 43B) or one of the four ratings (58, 59, 60 and 62), the report
 has a note that says so. If it lists any of the four, the run then exits with 1, whatever the input
