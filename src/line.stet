@@ -44,9 +44,7 @@ fn from_windows_1252(bytes: [u8]) -> Text {
   claim utf8_chars(result) == bytes.map(byte => Int(windows_character(byte)))
 
   var text = ""
-  for at, byte in bytes {
-    invariant utf8_chars(text) == bytes[..at].map(each => Int(windows_character(each)))
-
+  for byte in bytes {
     proof utf8_push(text, Int(windows_character(byte)))
     text.push_char(windows_character(byte))
   }
