@@ -19,7 +19,8 @@ None.
 10. Byte-order marks at the start of a line change nothing in the CSV, the report or the exit code.
 
 ## Other rules
-- An empty line is malformed. An empty file gives just the headings, and exits with 0.
+- An empty line is malformed. An empty file gives just the headings, and exits with 0 unless its
+  table breaks rule 8.
 - Lines end in LF or CR LF. The CSV is UTF-8, with LF.
 - All the UTF-8 byte-order marks at the start of a line are dropped, so files can be joined. Marks
   after the last line end, or alone in a file, aren't a line. Marks and then a line end are an empty
