@@ -1,7 +1,9 @@
 # Notes
 
 ## Open questions
-None.
+- **Should byte-order marks be dropped from a table's lines too?** Rule 10 is taken to be about the
+  records. A table may start with one mark, and any other is part of its cell. So a mark before `58`
+  makes it another item, and the report says that the table lacks 58.
 
 ## Rules that must always hold
 1. Every rating that doesn't fit its structure's type is reported, with its record and field, and a
