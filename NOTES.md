@@ -1,13 +1,12 @@
 # Notes
 
 ## Open questions
-- **Should byte-order marks be dropped from a table's lines too?** Rule 10 is taken to be about the
-  records. A table may start with one mark, and any other is part of its cell. So a mark before `58`
-  makes it another item, and the report says that the table lacks 58.
+- **Is `12.5` in a text field a number to a comparison?** Only text that's all digits is taken to be
+  one, so this is "other text", and fails. Only a measurement or a check's own value may have a point.
 
 ## Rules that must always hold
 1. Every rating that doesn't fit its structure's type is reported, with its record and field, and a
-   rating that fits is never reported.
+   rating that fits is never called a mismatch, though it may fail one of the user's checks.
 2. A measurement in the CSV is exactly the number in the record. Nothing is rounded or guessed.
 3. An identifier keeps its leading zeros.
 4. A blank never becomes zero.
@@ -18,7 +17,12 @@
    lacks another or the type.
 9. In a line that isn't UTF-8, every byte after any byte-order marks is one column, and stands for
    its Windows-1252 character.
-10. Byte-order marks at the start of a line change nothing in the CSV, the report or the exit code.
+10. Byte-order marks at the start of a line of records change nothing in the CSV, the report or the
+    exit code.
+11. Checks only add. Every row, field's cell and finding that a run gives without them is still
+    there.
+12. Each check fails, passes or skips every converted record, and reports exactly those that fail.
+13. A check never rounds, and never takes a blank for zero.
 
 ## Other rules
 - An empty line is malformed. An empty file gives just the headings, and exits with 0 unless its
@@ -35,5 +39,12 @@
 - A layout's items match without regard to case or leading zeros, so 043b is 43B.
 - A layout is refused if it lists item 5A, 8, 43, 43B or one of 58 to 62 twice or as a number, or
   gives one of them other than 8 a width that isn't the guide's.
-- `--print-layout` converts nothing and reads no table, so it exits with 0 even beside `--layout`.
+- A table of either kind may start with one byte-order mark, and any other is part of its cell.
+- A table of either kind may have its columns in any order and any case, and others are ignored.
+  Its empty lines are ignored too, so they don't count in the checks' numbers.
+- A check's headings, test and codes match only in the same case. `line` and `suspect_fields` aren't
+  fields, so a check can't name them.
+- A heading or a code in `when` may contain `=`. The heading is the longest one that fits.
+- `--print-layout` converts nothing and reads no table, so it exits with 0 even beside `--layout` or
+  `--checks`.
 - If the CSV's reader goes away, as with `| head`, the run ends quietly with 141.
