@@ -3,6 +3,7 @@ import cli
 import csv
 import io
 import system
+import ./checks { Check }
 import ./layout { Column, Layout }
 import ./line { Line }
 import ./outcome { Outcome }
@@ -18,11 +19,14 @@ const byte_order_mark: [u8] = "\u{feff}"
 data Options {
   file: cli.FileOrDash?,   // the records; standard input if left out
   layout: cli.File?,       // use this table of columns and decimals, in place of the built-in one
+  checks: cli.File?,       // also run this table of checks, with columns field, test and value
   record_length: Column?,  // the number of columns in every record
   print_layout: Bool,      // print the built-in table, to start your own from
 }
 
-Options is cli.Cli { file as "FILE", layout as "--layout TABLE" }
+Options is cli.Cli {
+  file as "FILE", layout as "--layout TABLE", checks as "--checks TABLE"
+}
 
 // A run that couldn't finish.
 type Trouble { message: Text }
@@ -43,7 +47,7 @@ fn run(options: Options) -> u8 {
   // A run that finishes exits with 0 if no line had anything to report, all the lines had one
   // length, and its table checks either all four ratings or none. Otherwise it exits with 1.
   claim if succeeds {
-    table_passes = every convert(_, used, _) returned _ { checks_all_or_none(used) }
+    table_passes = every convert(_, used, _, _) returned _ { checks_all_or_none(used) }
     result == if nothing_was_found() and lengths_agree() and table_passes { 0 } else { 1 }
   }
 
@@ -52,7 +56,7 @@ fn run(options: Options) -> u8 {
     convert_lines.calls.size == 1 and convert_lines returned _
   }
 
-  claim before Outcome.new(_, _, used, _) {
+  claim before Outcome.new(_, _, used, _, _) {
     if options.layout is some(file) {
       last read_layout(file) returned asked and used == asked
     } else {
@@ -67,7 +71,13 @@ fn run(options: Options) -> u8 {
 
   chosen = if options.layout is some(file) { read_layout(file) } else { layout.guide() }
   lengths = record_lengths(chosen, options.record_length)
-  totals = convert(io.reader_or_stdin(options.file?.path()), chosen, lengths)
+  own_checks: List<Check> = if options.checks is some(file) {
+    read_checks(file, chosen)
+  } else {
+    []
+  }
+
+  totals = convert(io.reader_or_stdin(options.file?.path()), chosen, lengths, own_checks)
   write_report((report.notes(chosen, totals) + [totals.summary()]).join("\n"))
   if totals.is_clean() and not chosen.has_partial_check() { 0 } else { exit_findings }
 }
@@ -101,6 +111,12 @@ fn read_layout(file: cli.File) -> Layout {
   }
 }
 
+fn read_checks(file: cli.File, chosen: Layout) -> List<Check> {
+  checks.parse(io.read_text(file.path()), chosen) catch layout.Invalid(invalid) {
+    fail Trouble { message: "can't use the checks: {invalid.message}" }
+  }
+}
+
 fn record_lengths(chosen: Layout, requested: Column?) -> List<Column> {
   // No field reaches past the end of a line that's accepted.
   claim if succeeds {
@@ -116,13 +132,18 @@ fn record_lengths(chosen: Layout, requested: Column?) -> List<Column> {
   [length]
 }
 
-fn convert(take input: io.Reader, chosen: Layout, lengths: [Column]) -> Totals {
+fn convert(
+  take input: io.Reader,
+  chosen: Layout,
+  lengths: [Column],
+  own_checks: [Check],
+) -> Totals {
   proved require every length in lengths { chosen.fits_in(length) }
 
   var totals = Totals {}
   io.with_stdout(add => {
     write_row(chosen.headings(), add)
-    totals = convert_lines(edit input, chosen, lengths, add)
+    totals = convert_lines(edit input, chosen, lengths, own_checks, add)
   })
 
   totals
@@ -132,6 +153,7 @@ fn convert_lines(
   edit input: io.Reader,
   chosen: Layout,
   lengths: [Column],
+  own_checks: [Check],
   add: fn([u8]) fails io.Error,
 ) -> Totals {
   proved require every length in lengths { chosen.fits_in(length) }
@@ -143,12 +165,13 @@ fn convert_lines(
     last io.Reader.read_line returned some(read) and bytes == read
   }
 
-  claim before Outcome.new(number, line, used, accepted) {
+  claim before Outcome.new(number, line, used, accepted, applied) {
     number == io.Reader.read_line.calls.size
       and last Line.new returned made
       and line == made
       and used == chosen
       and accepted == lengths
+      and applied == own_checks
   }
 
   // Its row and its messages are written, and nothing else is.
@@ -194,7 +217,7 @@ fn convert_lines(
     invariant if totals.first_unlike is not none { not lengths_agree() }
 
     line = Line(bytes)
-    Outcome { row, messages } = Outcome(totals.lines() + 1, line, chosen, lengths)
+    Outcome { row, messages } = Outcome(totals.lines() + 1, line, chosen, lengths, own_checks)
     if row is some(cells) {
       totals.add_record(line.length, is_suspect: not messages.is_empty())
       write_row(cells, add)

@@ -1,14 +1,22 @@
 // What one line of the input comes to. That depends on no other line, so a malformed one can't
 // disturb those after it.
+import ./checks { Check }
 import ./layout { Column, Layout }
 import ./line { Line }
 import ./record
 import ./report
+import ./verdict
 
 // `row` is none for a malformed line. `messages` are the line's part of the report.
 pub data Outcome { row: List<Text>?, messages: List<Text> }
 
-pub fn Outcome.new(line_number: Int, line: Line, layout: Layout, lengths: [Column]) -> Outcome {
+pub fn Outcome.new(
+  line_number: Int,
+  line: Line,
+  layout: Layout,
+  lengths: [Column],
+  checks: [Check],
+) -> Outcome {
   proved require every length in lengths { layout.fits_in(length) }
 
   // A panic here would lose all the lines after this one.
@@ -21,8 +29,12 @@ pub fn Outcome.new(line_number: Int, line: Line, layout: Layout, lengths: [Colum
   }
 
   claim if record.read_cells(line, layout, lengths) is some(cells) {
-    result.row == record.csv_row(line_number, layout, cells)
-      and result.messages == report.findings(line_number, line, layout, cells)
+    verdicts = verdict.judge_all(checks, cells)
+    failed = verdict.failed_fields(checks, verdicts)
+    result.row == record.csv_row(line_number, layout, cells, failed)
+      and result.messages
+        == report.findings(line_number, line, layout, cells)
+          + report.check_findings(line_number, line, layout, cells, checks, verdicts)
   }
 
   // The harm would be a mismatch that's converted in silence.
@@ -39,6 +51,9 @@ pub fn Outcome.new(line_number: Int, line: Line, layout: Layout, lengths: [Colum
   cells = record.read_cells(line, layout, lengths)
     else return Outcome { row: none, messages: [report.malformed(line_number, line, lengths)] }
 
+  verdicts = verdict.judge_all(checks, cells)
   messages = report.findings(line_number, line, layout, cells)
-  Outcome { row: record.csv_row(line_number, layout, cells), messages }
+    + report.check_findings(line_number, line, layout, cells, checks, verdicts)
+  row = record.csv_row(line_number, layout, cells, verdict.failed_fields(checks, verdicts))
+  Outcome { row, messages }
 }

@@ -184,8 +184,7 @@ fn design_problem(field: Str) -> Problem? {
   if ratings.is_listed_design(code) { none } else { :unlisted_design }
 }
 
-// Where the suspects are among the first `count` cells. The report and the CSV both name just
-// these.
+// Where the cells with a problem are among the first `count`. Each has a finding in the report.
 pub spec fn suspect_positions(cells: [Cell], count: Int) -> [Int] {
   require 0 <= count <= cells.size
   claim every at in result { 0 <= at < count }
@@ -193,23 +192,38 @@ pub spec fn suspect_positions(cells: [Cell], count: Int) -> [Int] {
   range_list(0, count).filter(at => cells[at].problem is not none)
 }
 
+// The same, with the fields that failed a check. The CSV names just these.
+spec fn named_positions(cells: [Cell], failed: [Size], count: Int) -> [Int] {
+  require 0 <= count <= cells.size
+  claim every at in result { 0 <= at < count }
+
+  range_list(0, count).filter(at => cells[at].problem is not none or failed.any(one => one == at))
+}
+
 // Returns the row that goes under `Layout.headings`. Its last cell names the suspect fields, which
-// also tells a cell that was left empty from one that was blank.
-pub fn csv_row(line_number: Int, layout: Layout, take cells: List<Cell>) -> List<Text> {
+// also tells a cell that was left empty from one that was blank. `failed` has the positions of the
+// fields that failed a check.
+pub fn csv_row(
+  line_number: Int,
+  layout: Layout,
+  take cells: List<Cell>,
+  failed: [Size] = [],
+) -> List<Text> {
   require cells.size == layout.fields.size
   claim result.size == layout.fields.size + 2
   claim result[0] == "{line_number}"
   claim every at, cell in old cells { result[at + 1] == cell.text }
   claim result[result.size - 1]
-    == suspect_positions(old cells, layout.fields.size)
+    == named_positions(old cells, failed, layout.fields.size)
       .map(at => layout.fields[at].heading)
       .join(";")
 
   var row: List<Text> = ["{line_number}"], suspects = List<Text>()
   for at, cell in take cells {
-    invariant suspects == suspect_positions(old cells, at).map(each => layout.fields[each].heading)
+    invariant suspects
+      == named_positions(old cells, failed, at).map(each => layout.fields[each].heading)
 
-    if cell.problem is not none { suspects.push(layout.fields[at].heading) }
+    if cell.problem is not none or failed.has(at) { suspects.push(layout.fields[at].heading) }
     row.push(take cell.text)
   }
 

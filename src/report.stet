@@ -1,8 +1,10 @@
 // Words the report. Each finding is one line that stands alone, so the report can be searched.
 import json
+import ./checks { Check }
 import ./layout { Column, Columns, Field, Layout }
 import ./line { Line }
 import ./record { Cell, Problem }
+import ./verdict { Verdict }
 
 pub data LineLength { line_number: Int, length: Int }
 
@@ -106,18 +108,39 @@ pub fn findings(line_number: Int, line: Line, layout: Layout, cells: [Cell]) -> 
     }
 
     if cell.problem is some(problem) {
-      found.push(finding(line_number, line, layout, layout.fields[at], problem))
+      found.push(finding(line_number, line, layout, layout.fields[at], expectation(problem)))
     }
   }
 
   found
 }
 
-fn finding(line_number: Int, line: Line, layout: Layout, field: Field, problem: Problem) -> Text {
+// Returns a finding for each check that the record failed, in the table's order.
+pub fn check_findings(
+  line_number: Int,
+  line: Line,
+  layout: Layout,
+  cells: [Cell],
+  checks: [Check],
+  verdicts: [Verdict],
+) -> List<Text> {
+  var found = List<Text>()
+  for at, verdict in verdicts {
+    if verdict is :failed {
+      check = checks[at]
+      expected = "{check_expectation(check, layout, cells)} (check {at + 1})"
+      found.push(finding(line_number, line, layout, layout.fields[check.field], expected))
+    }
+  }
+
+  found
+}
+
+fn finding(line_number: Int, line: Line, layout: Layout, field: Field, expected: Str) -> Text {
   claim opens_with(result, record_name(line_number, line, layout), field)
 
   place = "{record_name(line_number, line, layout)}: {field_name(field)}"
-  "{place} is {contents(line.at(field.columns))}, but {expectation(problem)}"
+  "{place} is {contents(line.at(field.columns))}, but {expected}"
 }
 
 pub fn record_name(line_number: Int, line: Line, layout: Layout) -> Text {
@@ -174,4 +197,15 @@ fn expectation(problem: Problem) -> Text {
     :unlisted_design => "a type should be 00 to 22; it's taken not to be a culvert"
     :misfit(misfit) => misfit.message
   }
+}
+
+fn check_expectation(check: Check, layout: Layout, cells: [Cell]) -> Text {
+  expected = match check.test {
+    :required => return "it's required"
+    :one_of(codes) => "it should be one of {codes.map(code => quoted(code)).join(", ")}"
+  }
+
+  // A finding opens with what's written, which lacks the point that the check saw.
+  is_number = layout.fields[check.field].kind is :number(_)
+  if is_number { "{expected}; its cell is {cells[check.field].text}" } else { expected }
 }

@@ -1,0 +1,53 @@
+const header = "field,test,value\n"
+
+fn small_layout() -> Layout {
+  layout.parse("item,heading,start,end,decimals\n8,id,1,4,\n,kind,5,5,\n,span,6,9,1") catch _ {
+    panic("the layout is valid")
+  }
+}
+
+fn refusal(text: Str) -> Text {
+  _ = parse(text, small_layout()) catch e { return e.message }
+  "accepted"
+}
+
+fn codes(list: [Text]) -> Set<Text> { Set.of(list) }
+
+test "each row is a check, and blanks around headings and codes don't count" {
+  expect parse("{header} span ,required,\n\nkind,one_of, 1 ;02; A B", small_layout()) == [
+    Check { field: 2, test: :required },
+    Check { field: 1, test: :one_of(codes(["1", "02", "A B"])) },
+  ]
+}
+
+test "a table from a spreadsheet may have its own order, capitals and notes" {
+  expect parse("\u{feff}Test, Value, Field, Note\r\nrequired,,id,ours\r\n", small_layout())
+    == [Check { field: 0, test: :required }]
+}
+
+test "only a table's first byte-order mark is dropped" {
+  expect refusal("\u{feff}\u{feff}{header}id,required,").starts_with("field: there's no column")
+  expect refusal("{header}\u{feff}id,required,")
+    == "the layout has no heading \"\u{feff}id\", on line 2"
+}
+
+test "a mistake in a row is refused with its line" {
+  (row, message) = each(
+    ("spam,required,", `the layout has no heading "spam"`),
+    ("ID,required,", `the layout has no heading "ID"`),
+    ("line,required,", `the layout has no heading "line"`),
+    (",required,", `the layout has no heading ""`),
+    ("id,needed,", `there's no test called "needed"`),
+    ("id,,", `there's no test called ""`),
+    ("id,required,yes", "required takes no value"),
+    ("id,one_of,", "a code is empty"),
+    ("id,one_of,1; ;2", "a code is empty"),
+    ("id,one_of,1;", "a code is empty"),
+    ("id,required", "a row has a different number of cells than the header"),
+  )
+  expect refusal("{header}id,required,\n\n{row}") == "{message}, on line 4"
+}
+
+test "a table with no checks is refused" {
+  expect refusal(each("", "\u{feff}", "{header}", "{header}\n\n")) == "it lists no checks"
+}
