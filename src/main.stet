@@ -7,7 +7,7 @@ import ./checks { Check }
 import ./layout { Column, Layout }
 import ./line { Line }
 import ./outcome { Outcome }
-import ./report { Totals }
+import ./report { Tally, Totals }
 
 const exit_findings: u8 = 1
 const exit_trouble: u8 = 2
@@ -78,7 +78,9 @@ fn run(options: Options) -> u8 {
   }
 
   totals = convert(io.reader_or_stdin(options.file?.path()), chosen, lengths, own_checks)
-  write_report((report.notes(chosen, totals) + [totals.summary()]).join("\n"))
+  write_report(
+    (report.notes(chosen, totals) + totals.check_lines() + [totals.summary()]).join("\n")
+  )
   if totals.is_clean() and not chosen.has_partial_check() { 0 } else { exit_findings }
 }
 
@@ -203,7 +205,7 @@ fn convert_lines(
 
   claim if succeeds and result.malformed == 0 { (result.first_unlike is none) == lengths_agree() }
 
-  var totals = Totals {}
+  var totals = Totals { tallies: List.filled(own_checks.size, Tally {}) }
   while next_line(edit input) is some(bytes) {
     invariant totals.converted + totals.malformed == io.Reader.read_line.calls.size
     invariant if totals.malformed == 0 and totals.first_unlike is none {
@@ -217,9 +219,11 @@ fn convert_lines(
     invariant if totals.first_unlike is not none { not lengths_agree() }
 
     line = Line(bytes)
-    Outcome { row, messages } = Outcome(totals.lines() + 1, line, chosen, lengths, own_checks)
+    Outcome { row, messages, verdicts } =
+      Outcome(totals.lines() + 1, line, chosen, lengths, own_checks)
     if row is some(cells) {
       totals.add_record(line.length, is_suspect: not messages.is_empty())
+      totals.add_verdicts(verdicts)
       write_row(cells, add)
     } else {
       totals.malformed += 1

@@ -5,10 +5,11 @@ import ./layout { Column, Layout }
 import ./line { Line }
 import ./record
 import ./report
-import ./verdict
+import ./verdict { Verdict }
 
-// `row` is none for a malformed line. `messages` are the line's part of the report.
-pub data Outcome { row: List<Text>?, messages: List<Text> }
+// `row` is none for a malformed line. `messages` are the line's part of the report. A row has a
+// verdict from each check, and a malformed line has none.
+pub data Outcome { row: List<Text>?, messages: List<Text>, verdicts: List<Verdict> = [] }
 
 pub fn Outcome.new(
   line_number: Int,
@@ -55,5 +56,5 @@ pub fn Outcome.new(
   messages = report.findings(line_number, line, layout, cells)
     + report.check_findings(line_number, line, layout, cells, checks, verdicts)
   row = record.csv_row(line_number, layout, cells, verdict.failed_fields(checks, verdicts))
-  Outcome { row, messages }
+  Outcome { row, messages, verdicts }
 }

@@ -8,12 +8,16 @@ import ./verdict { Verdict }
 
 pub data LineLength { line_number: Int, length: Int }
 
+// How many of the converted records got each verdict from one check.
+pub data Tally { failed: Int = 0, passed: Int = 0, skipped: Int = 0 }
+
 pub data Totals {
   converted: Int = 0,
   suspect: Int = 0,  // the converted records that have a finding
   malformed: Int = 0,
   first: LineLength? = none,         // the first converted record
   first_unlike: LineLength? = none,  // the first converted record whose length isn't that one's
+  tallies: List<Tally> = [],         // one for each check
 }
 
 pub fn Totals.lines(self) -> Int { @converted + @malformed }
@@ -32,6 +36,17 @@ pub fn Totals.add_record(edit self, length: Int, is_suspect: Bool) {
   }
 }
 
+pub fn Totals.add_verdicts(edit self, verdicts: [Verdict]) {
+  for at, verdict in verdicts {
+    edit tally = @tallies[at]
+    match verdict {
+      :skipped => tally.skipped += 1
+      :passed => tally.passed += 1
+      :failed => tally.failed += 1
+    }
+  }
+}
+
 // A table may accept two lengths, but only one is right for a file. The first line can't settle
 // which, since it may be the damaged one.
 fn Totals.mixed_lengths(self) -> Text? {
@@ -39,6 +54,15 @@ fn Totals.mixed_lengths(self) -> Text? {
   found = "line {one.line_number} has {one.length.with_noun("column", "columns")}"
     + " and line {other.line_number} has {other.length}"
   "mixed lengths: {found}, so a malformed line was converted; give the right --record-length"
+}
+
+// Every check has a line, so that one that never ran can be spotted.
+pub fn Totals.check_lines(self) -> List<Text> {
+  List.filled_by(@tallies.size, at => {
+    Tally { failed, passed, skipped } = @tallies[at]
+    ran = "{failed.with_commas()} failed, {passed.with_commas()} passed"
+    "check {at + 1}: {ran}, {skipped.with_commas()} skipped"
+  })
 }
 
 pub fn Totals.summary(self) -> Text {

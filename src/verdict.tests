@@ -43,6 +43,10 @@ test "failures follow the other findings, and each field is named once" with sce
       line 1, structure "0001": state (item 1, columns 1-2) is blank, but it's required (check 3)
       line 1, structure "0001": deck (item 58, column 10) is "7", but it should be one of "N" (check 4)
       line 2: malformed, not converted: it has 5 columns, but a record has 25 or 432
+      check 1: 1 failed, 0 passed, 0 skipped
+      check 2: 1 failed, 0 passed, 0 skipped
+      check 3: 1 failed, 0 passed, 0 skipped
+      check 4: 1 failed, 0 passed, 0 skipped
       2 lines read: 1 converted (1 suspect), 1 malformed
 
       """,
@@ -64,6 +68,17 @@ test "a cell that was left empty isn't reported again" with scenarios {
   rows = "length,required,\nbuilt,required,\nlength,one_of,1.0\nbuilt,one_of,1\n"
   ran = run_checks(header + rows, ["060001102777N19\t5120003O5"])
   expect ran.exit_code == 1 and not ran.stderr.contains("(check")
+  for number in 1..=4 {
+    expect ran.stderr.contains("check {number}: 0 failed, 0 passed, 1 skipped\n")
+  }
+}
+
+test "a check that never ran has its line, between the notes and the summary" with scenarios {
+  expect run_checks("{header}id,required,", ["short"]).stderr.lines()[1..] == [
+    "note: if this file's records have another length, give it with --record-length",
+    "check 1: 0 failed, 0 passed, 0 skipped",
+    "1 line read: 0 converted (0 suspect), 1 malformed",
+  ]
 }
 
 test "a bad table of checks stops the run before any output" with scenarios {
