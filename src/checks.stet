@@ -5,14 +5,17 @@ import ./layout { Invalid, Layout }
 
 pub type Test = required | one_of(Set<Text>)
 
-pub data Check { field: Size, test: Test }
+// A check with a condition is only for the records whose `field` is one of these codes.
+pub data Condition { field: Size, codes: Set<Text> }
+
+pub data Check { field: Size, test: Test, when: Condition? = none }
 
 // One row of the table, as it's written.
-data Row { field: Text, test: Text, value: Text }
+data Row { field: Text, test: Text, value: Text, when: Text = "" }
 
 Row is csv.Csv
 
-const row_options = csv.RecordOptions { trim_cells: true }
+const row_options = csv.RecordOptions { allow_missing: ["when"], trim_cells: true }
 
 pub fn parse(text: Str, layout: Layout) -> List<Check> {
   checks = read_rows(text, layout) catch e {
@@ -42,7 +45,11 @@ fn read_rows(text: Str, layout: Layout) -> List<Check> {
 }
 
 fn read_check(row: Row, layout: Layout) -> Check {
-  Check { field: read_heading(row.field, layout), test: read_test(row) }
+  Check {
+    field: read_heading(row.field, layout),
+    test: read_test(row),
+    when: if row.when.is_empty() { none } else { read_condition(row.when, layout) },
+  }
 }
 
 fn read_test(row: Row) -> Test {
@@ -52,6 +59,19 @@ fn read_test(row: Row) -> Test {
     "one_of" => :one_of(read_codes(row.value))
     else => fail Invalid { message: "there's no test called \"{row.test}\"" }
   }
+}
+
+// A heading may have an = of its own, so this takes the longest one that the layout has.
+fn read_condition(text: Str, layout: Layout) -> Condition {
+  first = text.find('=')
+    else fail Invalid { message: "when should be a heading, = and codes, like record_type=1;2" }
+
+  var sign = first
+  for at in first + 1..text.size {
+    if text[at] == '=' and find_heading(text[..at], layout) is not none { sign = at }
+  }
+
+  Condition { field: read_heading(text[..sign], layout), codes: read_codes(text[sign + 1..]) }
 }
 
 fn find_heading(heading: Str, layout: Layout) -> Size? {

@@ -48,6 +48,31 @@ test "a mistake in a row is refused with its line" {
   expect refusal("{header}id,required,\n\n{row}") == "{message}, on line 4"
 }
 
+const when_header = "field,test,value,when\n"
+
+test "when is empty, or a heading and codes" {
+  checks = parse("{when_header}id,required,, \nid,required,, kind = 1 ; A", small_layout())
+  expect checks.map(check => check.when) == [none, Condition { field: 1, codes: codes(["1", "A"]) }]
+}
+
+test "a heading or a code in when may have an equals sign" {
+  signs = layout.parse("item,heading,start,end,decimals\n,a,1,3,\n,a=b,4,6,")
+  (when, field, code) = each(("a=b", 0, "b"), ("a=b=1", 1, "1"), ("a= b=1", 0, "b=1"))
+  expect parse("{when_header}a,required,,{when}", signs)[0].when
+    == Condition { field, codes: codes([code]) }
+}
+
+test "a when of the wrong form is refused with its line" {
+  (when, message) = each(
+    ("kind", "when should be a heading, = and codes, like record_type=1;2"),
+    ("=1", `the layout has no heading ""`),
+    ("kind!=1", `the layout has no heading "kind!"`),
+    ("kind=", "a code is empty"),
+    ("kind=1;;2", "a code is empty"),
+  )
+  expect refusal("{when_header}id,required,,{when}") == "{message}, on line 2"
+}
+
 test "a table with no checks is refused" {
   expect refusal(each("", "\u{feff}", "{header}", "{header}\n\n")) == "it lists no checks"
 }

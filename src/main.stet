@@ -19,7 +19,7 @@ const byte_order_mark: [u8] = "\u{feff}"
 data Options {
   file: cli.FileOrDash?,   // the records; standard input if left out
   layout: cli.File?,       // use this table of columns and decimals, in place of the built-in one
-  checks: cli.File?,       // also run this table of checks, with columns field, test and value
+  checks: cli.File?,       // also run this table's checks on every record
   record_length: Column?,  // the number of columns in every record
   print_layout: Bool,      // print the built-in table, to start your own from
 }

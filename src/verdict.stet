@@ -22,6 +22,9 @@ fn judge(check: Check, cells: [Cell]) -> Verdict {
 }
 
 fn is_skipped(check: Check, cells: [Cell]) -> Bool {
+  // No code is empty, so this also skips a cell that's blank or was left empty.
+  if check.when is some(when) and not when.codes.has(cells[when.field].text) { return true }
+
   cell = cells[check.field]
   match check.test {
     :required => was_left_empty(cell)

@@ -20,7 +20,7 @@ const layout_table = """
 const headings = "line,state,id,rec,type,deck,sup,sub,cul,built,span,length,suspect_fields\n"
 const header = "field,test,value\n"
 
-fn run_checks(checks_table: Str, records: [Str]) -> CommandResult {
+fn run_checks(checks_table: Str, records: [Text]) -> CommandResult {
   var ran = CommandResult {}
   scenarios.run(main.main, autostart: false, () => {
     write_file("t.csv", layout_table)
@@ -71,6 +71,14 @@ test "a cell that was left empty isn't reported again" with scenarios {
   for number in 1..=4 {
     expect ran.stderr.contains("check {number}: 0 failed, 0 passed, 1 skipped\n")
   }
+}
+
+test "a check skips a record whose when cell is none of its codes" with scenarios {
+  records = ["1", "2", "3", " ", "\t"].map(rec => "060001{rec}02777N19651200    ")
+  ran = run_checks("field,test,value,when\nlength,required,,rec=1;2", records)
+  expect ran.stdout.lines()[1..].map(row => row.ends_with(",length"))
+    == [true, true, false, false, false]
+  expect ran.stderr.contains("check 1: 2 failed, 0 passed, 3 skipped\n")
 }
 
 test "a check that never ran has its line, between the notes and the summary" with scenarios {
