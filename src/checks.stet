@@ -2,8 +2,17 @@
 // layout.
 import csv
 import ./layout { Invalid, Layout }
+import ./number { Number }
 
-pub type Test = required | one_of(Set<Text>)
+pub table Comparison | words: Str {
+  at_least           | "at least"
+  at_most            | "at most"
+}
+
+// What a field is compared with.
+pub type Bound = number(Number) | field(Size)
+
+pub type Test = required | one_of(Set<Text>) | compare(Comparison, Bound)
 
 // A check with a condition is only for the records whose `field` is one of these codes.
 pub data Condition { field: Size, codes: Set<Text> }
@@ -47,18 +56,28 @@ fn read_rows(text: Str, layout: Layout) -> List<Check> {
 fn read_check(row: Row, layout: Layout) -> Check {
   Check {
     field: read_heading(row.field, layout),
-    test: read_test(row),
+    test: read_test(row, layout),
     when: if row.when.is_empty() { none } else { read_condition(row.when, layout) },
   }
 }
 
-fn read_test(row: Row) -> Test {
+fn read_test(row: Row, layout: Layout) -> Test {
   match row.test {
     "required" if row.value.is_empty() => :required
     "required" => fail Invalid { message: "required takes no value" }
     "one_of" => :one_of(read_codes(row.value))
+    "at_least" => :compare(:at_least, read_bound(row.value, layout))
+    "at_most" => :compare(:at_most, read_bound(row.value, layout))
     else => fail Invalid { message: "there's no test called \"{row.test}\"" }
   }
+}
+
+fn read_bound(text: Str, layout: Layout) -> Bound {
+  if Number.read(text) is some(number) { return :number(number) }
+  field = find_heading(text, layout)
+    else fail Invalid { message: "\"{text}\" is neither a number nor a heading of the layout" }
+
+  :field(field)
 }
 
 // A heading may have an = of its own, so this takes the longest one that the layout has.

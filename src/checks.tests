@@ -43,9 +43,22 @@ test "a mistake in a row is refused with its line" {
     ("id,one_of,", "a code is empty"),
     ("id,one_of,1; ;2", "a code is empty"),
     ("id,one_of,1;", "a code is empty"),
+    ("span,at_most,", `"" is neither a number nor a heading of the layout`),
+    ("span,at_most,lenght", `"lenght" is neither a number nor a heading of the layout`),
+    ("span,at_least,-1", `"-1" is neither a number nor a heading of the layout`),
+    ("span,at_least,.5", `".5" is neither a number nor a heading of the layout`),
+    ("span,at_least,5.", `"5." is neither a number nor a heading of the layout`),
+    ("span,at_least,1;2", `"1;2" is neither a number nor a heading of the layout`),
     ("id,required", "a row has a different number of cells than the header"),
   )
   expect refusal("{header}id,required,\n\n{row}") == "{message}, on line 4"
+}
+
+test "a comparison's value is a number, or else a heading" {
+  numbered = layout.parse("item,heading,start,end,decimals\n,a,1,3,\n,12,4,6,\n,1.,7,9,")
+  checks = parse("{header}a,at_least, 12\n12,at_most, 1.", numbered)
+  expect checks[0].test is :compare(:at_least, :number(limit)) and limit.text() == "12"
+  expect checks[1] == Check { field: 1, test: :compare(:at_most, :field(2)) }
 }
 
 const when_header = "field,test,value,when\n"

@@ -30,7 +30,7 @@ pub fn Outcome.new(
   }
 
   claim if record.read_cells(line, layout, lengths) is some(cells) {
-    verdicts = verdict.judge_all(checks, cells)
+    verdicts = verdict.judge_all(checks, layout.fields, cells)
     failed = verdict.failed_fields(checks, verdicts)
     result.row == record.csv_row(line_number, layout, cells, failed)
       and result.messages
@@ -52,7 +52,7 @@ pub fn Outcome.new(
   cells = record.read_cells(line, layout, lengths)
     else return Outcome { row: none, messages: [report.malformed(line_number, line, lengths)] }
 
-  verdicts = verdict.judge_all(checks, cells)
+  verdicts = verdict.judge_all(checks, layout.fields, cells)
   messages = report.findings(line_number, line, layout, cells)
     + report.check_findings(line_number, line, layout, cells, checks, verdicts)
   row = record.csv_row(line_number, layout, cells, verdict.failed_fields(checks, verdicts))

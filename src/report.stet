@@ -227,6 +227,14 @@ fn check_expectation(check: Check, layout: Layout, cells: [Cell]) -> Text {
   expected = match check.test {
     :required => return "it's required"
     :one_of(codes) => "it should be one of {codes.map(code => quoted(code)).join(", ")}"
+    :compare(comparison, bound) => {
+      limit = match bound {
+        :number(number) => number.text()
+        :field(other) => "{layout.fields[other].heading}, which is {quoted(cells[other].text)}"
+      }
+
+      "it should be a number that's {comparison.words} {limit}"
+    }
   }
 
   // A finding opens with what's written, which lacks the point that the check saw.

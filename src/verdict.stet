@@ -1,27 +1,32 @@
 // Decides whether a record fails, passes or skips each of the user's checks.
-import ./checks { Check }
+import ./checks { Check, Comparison }
+import ./layout { Field }
+import ./number { Number }
 import ./record { Cell }
 
 pub type Verdict = skipped | passed | failed
 
 // Returns a verdict for each check, in the table's order.
-pub fn judge_all(checks: [Check], cells: [Cell]) -> List<Verdict> {
-  checks.map(check => judge(check, cells))
+pub fn judge_all(checks: [Check], fields: [Field], cells: [Cell]) -> List<Verdict> {
+  checks.map(check => judge(check, fields, cells))
 }
 
-fn judge(check: Check, cells: [Cell]) -> Verdict {
-  if is_skipped(check, cells) { return :skipped }
+fn judge(check: Check, fields: [Field], cells: [Cell]) -> Verdict {
+  if is_skipped(check, fields, cells) { return :skipped }
 
-  text = cells[check.field].text
+  (field, cell) = (fields[check.field], cells[check.field])
   passes = match check.test {
-    :required => not text.is_empty()
-    :one_of(codes) => codes.has(text)
+    :required => not cell.text.is_empty()
+    :one_of(codes) => codes.has(cell.text)
+    :compare(comparison, :number(limit)) => is_within(field, cell, comparison, limit)
+    :compare(comparison, :field(other)) => number_in(fields[other], cells[other]) is some(limit)
+      and is_within(field, cell, comparison, limit)
   }
 
   if passes { :passed } else { :failed }
 }
 
-fn is_skipped(check: Check, cells: [Cell]) -> Bool {
+fn is_skipped(check: Check, fields: [Field], cells: [Cell]) -> Bool {
   // No code is empty, so this also skips a cell that's blank or was left empty.
   if check.when is some(when) and not when.codes.has(cells[when.field].text) { return true }
 
@@ -29,6 +34,27 @@ fn is_skipped(check: Check, cells: [Cell]) -> Bool {
   match check.test {
     :required => was_left_empty(cell)
     :one_of(_) => cell.text.is_empty()
+    :compare(_, bound) => has_no_value(fields[check.field], cell)
+      or (bound is :field(other) and has_no_value(fields[other], cells[other]))
+  }
+}
+
+// A rating of N is not applicable, so there's nothing to compare.
+fn has_no_value(field: Field, cell: Cell) -> Bool {
+  cell.text.is_empty() or (field.kind is :rating(_) and cell.text == "N")
+}
+
+// Only a measurement has a point. Text is a number only if it's all digits.
+fn number_in(field: Field, cell: Cell) -> Number? {
+  if field.kind is not :number(_) and cell.text.has('.') { return none }
+  Number.read(cell.text)
+}
+
+fn is_within(field: Field, cell: Cell, comparison: Comparison, limit: Number) -> Bool {
+  value = number_in(field, cell) else return false
+  match comparison {
+    :at_least => not value.is_less(limit)
+    :at_most => not limit.is_less(value)
   }
 }
 
