@@ -12,7 +12,11 @@ pub table Comparison | words: Str {
 // What a field is compared with.
 pub type Bound = number(Number) | field(Size)
 
-pub type Test = required | one_of(Set<Text>) | compare(Comparison, Bound)
+pub type Test =
+  | required
+  | one_of(Set<Text>)
+  | compare(Comparison, Bound)
+  | unique(further: List<Size>)
 
 // A check with a condition is only for the records whose `field` is one of these codes.
 pub data Condition { field: Size, codes: Set<Text> }
@@ -68,6 +72,8 @@ fn read_test(row: Row, layout: Layout) -> Test {
     "one_of" => :one_of(read_codes(row.value))
     "at_least" => :compare(:at_least, read_bound(row.value, layout))
     "at_most" => :compare(:at_most, read_bound(row.value, layout))
+    "unique" if row.value.is_empty() => :unique([])
+    "unique" => :unique(row.value.split(';').map(heading => read_heading(heading, layout)))
     else => fail Invalid { message: "there's no test called \"{row.test}\"" }
   }
 }

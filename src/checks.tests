@@ -49,6 +49,8 @@ test "a mistake in a row is refused with its line" {
     ("span,at_least,.5", `".5" is neither a number nor a heading of the layout`),
     ("span,at_least,5.", `"5." is neither a number nor a heading of the layout`),
     ("span,at_least,1;2", `"1;2" is neither a number nor a heading of the layout`),
+    ("id,unique,kind;spam", `the layout has no heading "spam"`),
+    ("id,unique,kind;", `the layout has no heading ""`),
     ("id,required", "a row has a different number of cells than the header"),
   )
   expect refusal("{header}id,required,\n\n{row}") == "{message}, on line 4"
@@ -59,6 +61,11 @@ test "a comparison's value is a number, or else a heading" {
   checks = parse("{header}a,at_least, 12\n12,at_most, 1.", numbered)
   expect checks[0].test is :compare(:at_least, :number(limit)) and limit.text() == "12"
   expect checks[1] == Check { field: 1, test: :compare(:at_most, :field(2)) }
+}
+
+test "unique takes nothing, or further headings" {
+  checks = parse("{header}id,unique,\nid,unique, span ; kind", small_layout())
+  expect checks.map(check => check.test) == [:unique([]), :unique([2, 1])]
 }
 
 const when_header = "field,test,value,when\n"

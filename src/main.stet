@@ -8,6 +8,7 @@ import ./layout { Column, Layout }
 import ./line { Line }
 import ./outcome { Outcome }
 import ./report { Tally, Totals }
+import ./verdict { Seen }
 
 const exit_findings: u8 = 1
 const exit_trouble: u8 = 2
@@ -56,7 +57,7 @@ fn run(options: Options) -> u8 {
     convert_lines.calls.size == 1 and convert_lines returned _
   }
 
-  claim before Outcome.new(_, _, used, _, _) {
+  claim before Outcome.new(_, _, used, _, _, _) {
     if options.layout is some(file) {
       last read_layout(file) returned asked and used == asked
     } else {
@@ -167,7 +168,7 @@ fn convert_lines(
     last io.Reader.read_line returned some(read) and bytes == read
   }
 
-  claim before Outcome.new(number, line, used, accepted, applied) {
+  claim before Outcome.new(number, line, used, accepted, applied, _) {
     number == io.Reader.read_line.calls.size
       and last Line.new returned made
       and line == made
@@ -206,6 +207,7 @@ fn convert_lines(
   claim if succeeds and result.malformed == 0 { (result.first_unlike is none) == lengths_agree() }
 
   var totals = Totals { tallies: List.filled(own_checks.size, Tally {}) }
+  var memories = List.filled(own_checks.size, Seen())
   while next_line(edit input) is some(bytes) {
     invariant totals.converted + totals.malformed == io.Reader.read_line.calls.size
     invariant if totals.malformed == 0 and totals.first_unlike is none {
@@ -220,7 +222,7 @@ fn convert_lines(
 
     line = Line(bytes)
     Outcome { row, messages, verdicts } =
-      Outcome(totals.lines() + 1, line, chosen, lengths, own_checks)
+      Outcome(totals.lines() + 1, line, chosen, lengths, own_checks, edit memories)
     if row is some(cells) {
       totals.add_record(line.length, is_suspect: not messages.is_empty())
       totals.add_verdicts(verdicts)

@@ -1,11 +1,11 @@
-// What one line of the input comes to. That depends on no other line, so a malformed one can't
-// disturb those after it.
+// What one line of the input comes to. Only a check for duplicates depends on other lines, and it
+// never sees a malformed one, so that can't disturb those after it.
 import ./checks { Check }
 import ./layout { Column, Layout }
 import ./line { Line }
 import ./record
 import ./report
-import ./verdict { Verdict }
+import ./verdict { Seen, Verdict }
 
 // `row` is none for a malformed line. `messages` are the line's part of the report. A row has a
 // verdict from each check, and a malformed line has none.
@@ -17,6 +17,7 @@ pub fn Outcome.new(
   layout: Layout,
   lengths: [Column],
   checks: [Check],
+  edit seen: [Seen],
 ) -> Outcome {
   proved require every length in lengths { layout.fits_in(length) }
 
@@ -30,7 +31,7 @@ pub fn Outcome.new(
   }
 
   claim if record.read_cells(line, layout, lengths) is some(cells) {
-    verdicts = verdict.judge_all(checks, layout.fields, cells)
+    verdicts = result.verdicts
     failed = verdict.failed_fields(checks, verdicts)
     result.row == record.csv_row(line_number, layout, cells, failed)
       and result.messages
@@ -52,7 +53,7 @@ pub fn Outcome.new(
   cells = record.read_cells(line, layout, lengths)
     else return Outcome { row: none, messages: [report.malformed(line_number, line, lengths)] }
 
-  verdicts = verdict.judge_all(checks, layout.fields, cells)
+  verdicts = verdict.judge_all(line_number, checks, layout.fields, cells, edit seen)
   messages = report.findings(line_number, line, layout, cells)
     + report.check_findings(line_number, line, layout, cells, checks, verdicts)
   row = record.csv_row(line_number, layout, cells, verdict.failed_fields(checks, verdicts))

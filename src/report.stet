@@ -42,7 +42,7 @@ pub fn Totals.add_verdicts(edit self, verdicts: [Verdict]) {
     match verdict {
       :skipped => tally.skipped += 1
       :passed => tally.passed += 1
-      :failed => tally.failed += 1
+      :failed(_) => tally.failed += 1
     }
   }
 }
@@ -150,9 +150,10 @@ pub fn check_findings(
 ) -> List<Text> {
   var found = List<Text>()
   for at, verdict in verdicts {
-    if verdict is :failed {
+    if verdict is :failed(first_line) {
       check = checks[at]
-      expected = "{check_expectation(check, layout, cells)} (check {at + 1})"
+      earlier = if first_line is some(number) { "; it was first on line {number}" } else { "" }
+      expected = "{check_expectation(check, layout, cells)}{earlier} (check {at + 1})"
       found.push(finding(line_number, line, layout, layout.fields[check.field], expected))
     }
   }
@@ -234,6 +235,11 @@ fn check_expectation(check: Check, layout: Layout, cells: [Cell]) -> Text {
       }
 
       "it should be a number that's {comparison.words} {limit}"
+    }
+    :unique([]) => "it should be unique"
+    :unique(further) => {
+      headings = further.map(at => layout.fields[at].heading).join(", ")
+      "it should be unique among records with the same {headings}"
     }
   }
 

@@ -4,14 +4,36 @@ import ./layout { Field }
 import ./number { Number }
 import ./record { Cell }
 
-pub type Verdict = skipped | passed | failed
+// A duplicate's failure has the line of the first record like it.
+pub type Verdict = skipped | passed | failed(first_line: Int?)
 
-// Returns a verdict for each check, in the table's order.
-pub fn judge_all(checks: [Check], fields: [Field], cells: [Cell]) -> List<Verdict> {
-  checks.map(check => judge(check, fields, cells))
+// What a check remembers of earlier records: the line where it first saw each set of cells. Only
+// `unique` puts anything there.
+pub type Seen = Map<List<Text>, Int>
+
+// Returns a verdict for each check, in the table's order. Each check has its own entry in `seen`.
+pub fn judge_all(
+  line_number: Int,
+  checks: [Check],
+  fields: [Field],
+  cells: [Cell],
+  edit seen: [Seen],
+) -> List<Verdict> {
+  var verdicts = List<Verdict>()
+  for at, check in checks {
+    verdicts.push(judge(line_number, check, fields, cells, edit seen[at]))
+  }
+
+  verdicts
 }
 
-fn judge(check: Check, fields: [Field], cells: [Cell]) -> Verdict {
+fn judge(
+  line_number: Int,
+  check: Check,
+  fields: [Field],
+  cells: [Cell],
+  edit seen: Seen,
+) -> Verdict {
   if is_skipped(check, fields, cells) { return :skipped }
 
   (field, cell) = (fields[check.field], cells[check.field])
@@ -21,9 +43,15 @@ fn judge(check: Check, fields: [Field], cells: [Cell]) -> Verdict {
     :compare(comparison, :number(limit)) => is_within(field, cell, comparison, limit)
     :compare(comparison, :field(other)) => number_in(fields[other], cells[other]) is some(limit)
       and is_within(field, cell, comparison, limit)
+    :unique(further) => {
+      key = [cell.text] + further.map(at => cells[at].text)
+      if seen.get(key) is some(first_line) { return :failed(first_line) }
+      seen[key] = line_number
+      true
+    }
   }
 
-  if passes { :passed } else { :failed }
+  if passes { :passed } else { :failed(none) }
 }
 
 fn is_skipped(check: Check, fields: [Field], cells: [Cell]) -> Bool {
@@ -36,6 +64,7 @@ fn is_skipped(check: Check, fields: [Field], cells: [Cell]) -> Bool {
     :one_of(_) => cell.text.is_empty()
     :compare(_, bound) => has_no_value(fields[check.field], cell)
       or (bound is :field(other) and has_no_value(fields[other], cells[other]))
+    :unique(further) => cell.text.is_empty() or further.any(at => was_left_empty(cells[at]))
   }
 }
 
@@ -65,7 +94,7 @@ fn was_left_empty(cell: Cell) -> Bool { cell.problem is some(:not_a_number | :co
 pub fn failed_fields(checks: [Check], verdicts: [Verdict]) -> List<Size> {
   var fields = List<Size>()
   for at, verdict in verdicts {
-    if verdict is :failed { fields.push(checks[at].field) }
+    if verdict is :failed(_) { fields.push(checks[at].field) }
   }
 
   fields

@@ -93,6 +93,10 @@ test "a bad table of checks stops the run before any output" with scenarios {
   (rows, message) = each(
     ("", "it lists no checks"),
     ("id,required,\nlenght,required,\n", `the layout has no heading "lenght", on line 3`),
+    (
+      "id,required,\nspan,at_most,lenght\n",
+      `"lenght" is neither a number nor a heading of the layout, on line 3`,
+    ),
   )
   expect run_checks(header + rows, ["060001102777N196512000355"])
     == CommandResult { exit_code: 2, stderr: "nbi: can't use the checks: {message}\n" }
@@ -203,4 +207,78 @@ test "other text on either side fails, unless the other side has no value" with 
   )
   ran = run_checks(header + row, ["060001102777N{built}1200    "])
   expect ran.stderr.contains("check 1: {counts}\n")
+}
+
+test "a duplicate names the first record like it, which is never a malformed line" with scenarios {
+  records: List<Text> = [
+    "060012102777N19651200035",
+    "060012102777N196512000355",
+    "06  12102777N196512000355",
+    "080012102777N196512000355",
+    "060012202    196512000355",
+    "060012102777N197012000355",
+  ]
+  expect run_checks("{header}id,unique,state;rec", records) == CommandResult {
+    exit_code: 1,
+    stdout: headings + """
+      2,06,0012,1,02,7,7,7,N,1965,12.00,35.5,
+      3,06,12,1,02,7,7,7,N,1965,12.00,35.5,
+      4,08,0012,1,02,7,7,7,N,1965,12.00,35.5,
+      5,06,0012,2,02,,,,,1965,12.00,35.5,
+      6,06,0012,1,02,7,7,7,N,1970,12.00,35.5,id
+
+      """,
+    stderr: """
+      line 1: malformed, not converted: it has 24 columns, but a record has 25 or 432
+      line 6, structure "0012": id (item 8, columns 3-6) is "0012", but it should be unique among records with the same state, rec; it was first on line 2 (check 1)
+      check 1: 1 failed, 4 passed, 0 skipped
+      6 lines read: 5 converted (1 suspect), 1 malformed
+
+      """,
+  }
+}
+
+test "a duplicate's cells don't run together, and a blank equals only a blank" with scenarios {
+  starts = ["3 12  ", "231   ", "06    ", "06    ", "  0007", "000007", "  0007"]
+  ran = run_checks("{header}id,unique,state", starts.map(start => "{start}102777N196512000355"))
+  expect ran.exit_code == 1 and ran.stdout == headings + """
+    1,3,12,1,02,7,7,7,N,1965,12.00,35.5,
+    2,23,1,1,02,7,7,7,N,1965,12.00,35.5,
+    3,06,,1,02,7,7,7,N,1965,12.00,35.5,
+    4,06,,1,02,7,7,7,N,1965,12.00,35.5,
+    5,,0007,1,02,7,7,7,N,1965,12.00,35.5,
+    6,00,0007,1,02,7,7,7,N,1965,12.00,35.5,
+    7,,0007,1,02,7,7,7,N,1965,12.00,35.5,id
+
+    """
+  expect ran.stderr.contains("first on line 5 (check 1)\ncheck 1: 1 failed, 4 passed, 2 skipped\n")
+}
+
+test "each check remembers just the records that it didn't skip" with scenarios {
+  ran = run_checks("field,test,value,when\nid,unique,length,rec=1\nid,unique,,", [
+    "060001202777N19651200    ",
+    "060001102777N1965120003O5",
+    "060001102777N19651200    ",
+    "060001102777N19651200    ",
+  ])
+  expect ran.stderr.lines().filter_map(line => line.cut_text("; it was ").1) == [
+    "first on line 1 (check 2)",
+    "first on line 1 (check 2)",
+    "first on line 3 (check 1)",
+    "first on line 1 (check 2)",
+  ]
+  expect ran.stderr.contains("check 1: 1 failed, 1 passed, 2 skipped\n")
+}
+
+test "a file that passes a check of every kind exits with 0" with scenarios {
+  rows =
+    "id,required,\nid,unique,state;rec\nbuilt,at_least,1800\nspan,at_most,length\nrec,one_of,1; 2"
+  ran = run_checks(header + rows, ["060001102777N196512000355", "060002119NNN6180012000355"])
+  expect ran.exit_code == 0 and ran.stdout == headings + """
+    1,06,0001,1,02,7,7,7,N,1965,12.00,35.5,
+    2,06,0002,1,19,N,N,N,6,1800,12.00,35.5,
+
+    """
+  counts = List.filled_by(5, at => "check {at + 1}: 0 failed, 2 passed, 0 skipped\n").join("")
+  expect ran.stderr == "{counts}2 lines read: 2 converted (0 suspect), 0 malformed\n"
 }
