@@ -1,0 +1,214 @@
+// Runs the real main on generated checks and files. It compares what the checks add to a run with a
+// model of their rules, which works in hundredths and searches all the earlier records.
+import server/scenarios { run_command, write_file }
+import ./main
+
+type Field = id | deck | span | length
+
+const layout_table = """
+  item,heading,start,end,decimals
+  ,id,1,4,
+  58,deck,5,5,
+  ,span,6,9,2
+  ,length,10,13,1
+  """
+
+// A value that a field may hold. `cell` is none if it's left empty and reported.
+data Value { written: Text, cell: Text?, hundredths: Int? = none }
+
+type Choice = Int where 0 <= it < 6
+
+fn value_of(field: Field, choice: Choice) -> Value {
+  values: [(Str, Str?, Int?); 6] = match field {
+    :id => [
+      ("   5", "5", 500),
+      ("05  ", "05", 500),
+      ("5.0 ", "5.0", none),
+      ("N   ", "N", none),
+      ("    ", "", none),
+      ("5\t  ", none, none),
+    ]
+    :deck => [
+      ("5", "5", 500),
+      ("0", "0", 0),
+      ("X", "X", none),
+      ("N", "N", none),
+      (" ", "", none),
+      ("\t", none, none),
+    ]
+    :span => [
+      ("0500", "5.00", 500),
+      (" 500", "5.00", 500),
+      ("0501", "5.01", 501),
+      ("0000", "0.00", 0),
+      ("    ", "", none),
+      ("500 ", none, none),
+    ]
+    :length => [
+      ("0050", "5.0", 500),
+      ("0049", "4.9", 490),
+      ("0100", "10.0", 1000),
+      ("0000", "0.0", 0),
+      ("    ", "", none),
+      ("5.0 ", none, none),
+    ]
+  }
+
+  (written, cell, hundredths) = values[choice]
+  Value { written, cell, hundredths }
+}
+
+data Sample { choices: [Choice; 4], is_malformed: Bool }
+
+fn Sample.value(self, field: Field) -> Value { value_of(field, @choices[Int(field)]) }
+
+table Codes | text: Str {
+  five      | "5"
+  several   | "05;N;5.0"
+  spans     | "5.00;0;0.0"
+}
+
+table Limit | text: Str | hundredths: Int {
+  zero      | "0"       | 0
+  five      | "05"      | 500
+  just_over | "5.010"   | 501
+}
+
+type Side = limit(Limit) | field(Field)
+type Further = List<Field> where it.size <= 2
+type Test = required | one_of(Codes) | at_least(Side) | at_most(Side) | unique(Further)
+data Rule { field: Field, test: Test, when: (Field, Codes)? }
+
+fn Side.text(self) -> Str {
+  match self {
+    :limit(limit) => limit.text
+    :field(field) => field.name
+  }
+}
+
+fn Rule.row(self) -> Text {
+  test_and_value = match @test {
+    :required => "required,"
+    :one_of(codes) => "one_of,{codes.text}"
+    :at_least(side) => "at_least,{side.text()}"
+    :at_most(side) => "at_most,{side.text()}"
+    :unique(further) => "unique,{further.map(field => field.name).join(";")}"
+  }
+
+  when = if @when is some((field, codes)) { "{field.name}={codes.text}" } else { "" }
+  "{@field.name},{test_and_value},{when}\n"
+}
+
+fn Codes.has(self, value: Value) -> Bool { @text.split(';').any(code => value.cell == code) }
+
+fn Rule.named(self) -> List<Field> {
+  match @test {
+    :at_least(:field(other)) | :at_most(:field(other)) => [@field, other]
+    :unique(further) => [@field] + further
+    else => [@field]
+  }
+}
+
+fn Rule.skips(self, sample: Sample) -> Bool {
+  if @when is some((field, codes)) and not codes.has(sample.value(field)) { return true }
+  if @named().any(field => sample.value(field).cell is none) { return true }
+  if sample.value(@field).cell == "" and @test is not :required { return true }
+  @test is :at_least(_) | :at_most(_) and @named().any(field => {
+    cell = sample.value(field).cell
+    cell == "" or (field is :deck and cell == "N")
+  })
+}
+
+fn Side.hundredths(self, sample: Sample) -> Int? {
+  match self {
+    :limit(limit) => limit.hundredths
+    :field(field) => sample.value(field).hundredths
+  }
+}
+
+// If the record fails, this returns what its finding has to mention.
+fn Rule.failure(self, sample: Sample, earlier: [Sample]) -> Text? {
+  value = sample.value(@field)
+  match @test {
+    :required => if value.cell == "" { "required" } else { none }
+    :one_of(codes) => if codes.has(value) { none } else { "one of" }
+    :at_least(side) | :at_most(side) => {
+      if (value.hundredths, side.hundredths(sample)) is (some(own), some(bound)) {
+        if own == bound or (own > bound) == (@test is :at_least(_)) { return none }
+      }
+
+      :field(other) = side else return side.text()
+      "{other.name}, which is \"{sample.value(other).cell else panic("it would be skipped")}\""
+    }
+    :unique(_) => {
+      first = try earlier.find_where(other => {
+        is_same = @named().all(field => other.value(field).cell == sample.value(field).cell)
+        is_same and not other.is_malformed and not @skips(other)
+      })
+
+      "first on line {first + 1} "
+    }
+  }
+}
+
+type Rules = List<Rule> where 1 <= it.size <= 5
+type Samples = List<Sample> where it.size <= 10
+
+test "checks only add to a run, and add what the model does" (rules: Rules, samples: Samples)
+    with scenarios {
+  var input = ""
+  for sample in samples {
+    input += Field.all.map(field => sample.value(field).written).join("")
+    input += if sample.is_malformed { " \n" } else { "\n" }
+  }
+
+  scenarios.run(main.main, autostart: false, () => {
+    write_file("layout", layout_table)
+    write_file("checks", "field,test,value,when\n" + rules.map(rule => rule.row()).join(""))
+    plain = run_command("--layout layout", input: input)
+    checked = run_command("--layout layout --checks checks", input: input)
+    (plain_report, report) = (plain.stderr.lines(), checked.stderr.lines())
+
+    var rows: List<Text> = [plain.stdout.lines()[0]], next = 0, suspect = 0
+    var counts = List.filled(rules.size, [0, 0, 0])
+    for index, sample in samples {
+      start = "line {index + 1}: "
+      for finding in plain_report.filter(line => line.starts_with(start)) {
+        expect report[next] == finding
+        next += 1
+      }
+
+      if sample.is_malformed { continue }
+      (cells, some(named)) = plain.stdout.lines()[rows.size].cut_last(',') else panic("no commas")
+      var suspects = Field.all.filter(field => named.split(';').any(name => name == field.name))
+      for at, rule in rules {
+        if rule.skips(sample) {
+          counts[at][2] += 1
+        } else if rule.failure(sample, samples[..index]) is some(mention) {
+          expect report[next].starts_with("{start}{rule.field.name} (")
+          expect report[next].contains(mention) and report[next].ends_with(" (check {at + 1})")
+          next += 1
+          counts[at][0] += 1
+          suspects.push(rule.field)
+        } else {
+          counts[at][1] += 1
+        }
+      }
+
+      names = Field.all.filter(field => suspects.has(field)).map(field => field.name)
+      rows.push("{cells},{names.join(";")}")
+      if not suspects.is_empty() { suspect += 1 }
+    }
+
+    var ending = plain_report.filter(line => line.starts_with("note:")).map(note => "{note}")
+    for at, [failed, passed, skipped] in counts {
+      ending.push("check {at + 1}: {failed} failed, {passed} passed, {skipped} skipped")
+    }
+
+    converted = rows.size - 1
+    summary = "{converted} converted ({suspect} suspect), {samples.size - converted} malformed"
+    ending.push("{samples.size.with_noun("line", "lines")} read: {summary}")
+    expect report[next..].join("\n") == ending.join("\n")
+    expect checked.stdout == rows.join("\n") + "\n"
+  })
+}
