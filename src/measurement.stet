@@ -9,7 +9,7 @@ pub spec fn is_number(field: Str) -> Bool {
   digits.size > 0 and are_digits(digits.bytes)
 }
 
-spec fn are_digits(bytes: [u8]) -> Bool {
+pub spec fn are_digits(bytes: [u8]) -> Bool {
   every byte in bytes { '0' <= byte <= '9' }
 }
 
@@ -46,7 +46,7 @@ pub fn restore_point(field: Str, places: Places) -> Text? {
   "{padded[..point]}.{padded[point..]}"
 }
 
-proof fn leading_zeros_add_nothing(long: [u8], short: [u8]) {
+pub proof fn leading_zeros_add_nothing(long: [u8], short: [u8]) {
   require short.size <= long.size, long[long.size - short.size..] == short
   require every at in 0..long.size - short.size { long[at] == '0' }
   claim value_of_digits(long, 10) == value_of_digits(short, 10)
