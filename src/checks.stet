@@ -23,6 +23,25 @@ pub data Condition { field: Size, codes: Set<Text> }
 
 pub data Check { field: Size, test: Test, when: Condition? = none }
 
+// The fields that a check tests. Its condition may name one more.
+pub spec fn Check.operands(self) -> [Size] {
+  match @test {
+    :compare(_, :field(other)) => [@field, other]
+    :unique(further) => [@field] + further
+    else => [@field]
+  }
+}
+
+// True if the layout has every field that the check names, and its condition has no empty code.
+pub spec fn Check.suits(self, layout: Layout) -> Bool {
+  (every at in @operands() { at < layout.fields.size })
+    and if @when is some(when) { when.field < layout.fields.size and not when.codes.has("") }
+}
+
+pub spec fn all_suit(checks: [Check], layout: Layout) -> Bool {
+  every check in checks { check.suits(layout) }
+}
+
 // One row of the table, as it's written.
 data Row { field: Text, test: Text, value: Text, when: Text = "" }
 
@@ -31,6 +50,8 @@ Row is csv.Csv
 const row_options = csv.RecordOptions { allow_missing: ["when"], trim_cells: true }
 
 pub fn parse(text: Str, layout: Layout) -> List<Check> {
+  claim if succeeds { result.size > 0 and all_suit(result, layout) }
+
   checks = read_rows(text, layout) catch e {
     fail match e {
       Invalid(invalid) => invalid
@@ -44,6 +65,8 @@ pub fn parse(text: Str, layout: Layout) -> List<Check> {
 }
 
 fn read_rows(text: Str, layout: Layout) -> List<Check> {
+  claim if succeeds { all_suit(result, layout) }
+
   var checks = List<Check>(), rows = csv.named_reader(text, ',')
   rows.rename_columns(name => name.trim().lower_ascii())
   while rows.next() {
@@ -58,6 +81,8 @@ fn read_rows(text: Str, layout: Layout) -> List<Check> {
 }
 
 fn read_check(row: Row, layout: Layout) -> Check {
+  claim if succeeds { result.suits(layout) }
+
   Check {
     field: read_heading(row.field, layout),
     test: read_test(row, layout),
@@ -104,11 +129,17 @@ fn find_heading(heading: Str, layout: Layout) -> Size? {
 }
 
 fn read_heading(heading: Str, layout: Layout) -> Size {
+  claim if succeeds {
+    result < layout.fields.size and layout.fields[result].heading == heading.trim()
+  }
+
   find_heading(heading, layout)
     else fail Invalid { message: "the layout has no heading \"{heading.trim()}\"" }
 }
 
 fn read_codes(text: Str) -> Set<Text> {
+  claim if succeeds { not result.has("") }
+
   var codes = Set<Text>()
   for written in text.split(';') {
     code = written.trim()

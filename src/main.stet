@@ -65,6 +65,14 @@ fn run(options: Options) -> u8 {
     }
   }
 
+  claim before Outcome.new(_, _, _, _, applied, _) {
+    if options.checks is some(file) {
+      last read_checks(file, _) returned asked and applied == asked
+    } else {
+      applied.size == 0
+    }
+  }
+
   if options.print_layout {
     io.with_stdout(add => add(layout.guide_table))
     return 0
@@ -95,6 +103,16 @@ spec fn lengths_agree() -> Bool {
   }
 }
 
+spec fn are_tallied(totals: Totals) -> Bool {
+  every at, tally in totals.tallies {
+    tally.failed + tally.passed + tally.skipped == totals.converted
+      and tally.failed
+        == Outcome.new.calls.count(call => call.result?.verdicts.get(at) is some(:failed(_)))
+      and tally.passed
+        == Outcome.new.calls.count(call => call.result?.verdicts.get(at) is some(:passed))
+  }
+}
+
 spec fn lists(used: Layout, item: Str) -> Bool {
   any field in used.fields { field.item == item }
 }
@@ -115,6 +133,8 @@ fn read_layout(file: cli.File) -> Layout {
 }
 
 fn read_checks(file: cli.File, chosen: Layout) -> List<Check> {
+  claim if succeeds { checks.all_suit(result, chosen) }
+
   checks.parse(io.read_text(file.path()), chosen) catch layout.Invalid(invalid) {
     fail Trouble { message: "can't use the checks: {invalid.message}" }
   }
@@ -142,6 +162,7 @@ fn convert(
   own_checks: [Check],
 ) -> Totals {
   proved require every length in lengths { chosen.fits_in(length) }
+  proved require checks.all_suit(own_checks, chosen)
 
   var totals = Totals {}
   io.with_stdout(add => {
@@ -160,6 +181,7 @@ fn convert_lines(
   add: fn([u8]) fails io.Error,
 ) -> Totals {
   proved require every length in lengths { chosen.fits_in(length) }
+  proved require checks.all_suit(own_checks, chosen)
 
   // Every line is read, and gets one outcome, under its own number and from its own bytes.
   claim if succeeds { last io.Reader.read_line returned none }
@@ -206,6 +228,11 @@ fn convert_lines(
 
   claim if succeeds and result.malformed == 0 { (result.first_unlike is none) == lengths_agree() }
 
+  // Each check has counted every converted record once, under the verdict that it gave.
+  claim if succeeds {
+    result.tallies.size == own_checks.size and are_tallied(result)
+  }
+
   var totals = Totals { tallies: List.filled(own_checks.size, Tally {}) }
   var memories = List.filled(own_checks.size, Seen())
   while next_line(edit input) is some(bytes) {
@@ -219,6 +246,7 @@ fn convert_lines(
     }
 
     invariant if totals.first_unlike is not none { not lengths_agree() }
+    invariant totals.tallies.size == own_checks.size and are_tallied(totals)
 
     line = Line(bytes)
     Outcome { row, messages, verdicts } =

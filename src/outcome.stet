@@ -1,6 +1,6 @@
 // What one line of the input comes to. Only a check for duplicates depends on other lines, and it
 // never sees a malformed one, so that can't disturb those after it.
-import ./checks { Check }
+import ./checks { Check, all_suit }
 import ./layout { Column, Layout }
 import ./line { Line }
 import ./record
@@ -20,6 +20,7 @@ pub fn Outcome.new(
   edit seen: [Seen],
 ) -> Outcome {
   proved require every length in lengths { layout.fits_in(length) }
+  proved require all_suit(checks, layout), seen.size == checks.size
 
   // A panic here would lose all the lines after this one.
   claim never panics
@@ -30,6 +31,23 @@ pub fn Outcome.new(
     result.messages is [message] and message.starts_with("line {line_number}: malformed")
   }
 
+  // The checks never see a malformed line, and each of them judges every other.
+  claim if result.row is none { result.verdicts.size == 0 and identical(seen, old seen) }
+  claim if record.read_cells(line, layout, lengths) is some(cells) {
+    result.verdicts.size == checks.size and every at, check in checks {
+      verdict.is_right(result.verdicts[at], check, layout, cells, (old seen)[at])
+        and verdict.remembers(
+          line_number,
+          check,
+          cells,
+          result.verdicts[at],
+          (old seen)[at],
+          seen[at],
+        )
+    }
+  }
+
+  // The checks only add: to the last cell of the row, and after the other findings.
   claim if record.read_cells(line, layout, lengths) is some(cells) {
     verdicts = result.verdicts
     failed = verdict.failed_fields(checks, verdicts)
@@ -50,10 +68,15 @@ pub fn Outcome.new(
     }
   }
 
+  // Another would be a failure that leaves its record with nothing to report.
+  claim if result.messages.size == 0 {
+    every one in result.verdicts { one is not :failed(_) }
+  }
+
   cells = record.read_cells(line, layout, lengths)
     else return Outcome { row: none, messages: [report.malformed(line_number, line, lengths)] }
 
-  verdicts = verdict.judge_all(line_number, checks, layout.fields, cells, edit seen)
+  verdicts = verdict.judge_all(line_number, checks, layout, cells, edit seen)
   messages = report.findings(line_number, line, layout, cells)
     + report.check_findings(line_number, line, layout, cells, checks, verdicts)
   row = record.csv_row(line_number, layout, cells, verdict.failed_fields(checks, verdicts))

@@ -17,6 +17,15 @@ pub type Problem =
 // `text` is what goes in the CSV.
 pub data Cell { text: Text, problem: Problem? = none }
 
+pub spec fn Cell.is_left_out(self) -> Bool { @problem is some(:not_a_number | :control_character) }
+
+// True if there's a cell for each field, and those that were left out are empty.
+pub spec fn are_cells_of(cells: [Cell], layout: Layout) -> Bool {
+  cells.size == layout.fields.size and every cell in cells {
+    if cell.is_left_out() { cell.text == "" }
+  }
+}
+
 // True if `cell` is right for a field that holds `written`.
 pub spec fn converts(written: Str, kind: Kind, cell: Cell) -> Bool {
   opaque
@@ -80,6 +89,8 @@ pub fn read_cells(line: Line, layout: Layout, lengths: [Column]) -> List<Cell>? 
       cells[at] == read_cell(line.at(field.columns), field.kind, structure_of(line, layout))
     }
   }
+
+  claim if result is some(cells) { are_cells_of(cells, layout) }
 
   // Each cell comes from the characters in its field's own columns.
   claim if result is some(cells) {
@@ -147,6 +158,7 @@ fn unpadded(field: Str) -> Str { field.trim_chars(" ") }
 
 fn read_cell(field: Str, kind: Kind, structure: Structure) -> Cell {
   claim converts(field, kind, result)
+  claim if result.is_left_out() { result.text == "" }
 
   // A rating is suspect exactly when it doesn't fit.
   claim if kind is :rating(component) {

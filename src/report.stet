@@ -1,10 +1,10 @@
 // Words the report. Each finding is one line that stands alone, so the report can be searched.
 import json
-import ./checks { Check }
+import ./checks { Check, all_suit }
 import ./layout { Column, Columns, Field, Layout }
 import ./line { Line }
 import ./record { Cell, Problem }
-import ./verdict { Verdict }
+import ./verdict { Verdict, failures }
 
 pub data LineLength { line_number: Int, length: Int }
 
@@ -36,7 +36,17 @@ pub fn Totals.add_record(edit self, length: Int, is_suspect: Bool) {
   }
 }
 
+pub spec fn counts(verdict: Verdict, before: Tally, after: Tally) -> Bool {
+  after.failed == before.failed + (if verdict is :failed(_) { 1 } else { 0 })
+    and after.passed == before.passed + (if verdict is :passed { 1 } else { 0 })
+    and after.skipped == before.skipped + (if verdict is :skipped { 1 } else { 0 })
+}
+
 pub fn Totals.add_verdicts(edit self, verdicts: [Verdict]) {
+  proved require verdicts.size == @tallies.size
+  claim self == Totals { ..old self, tallies: @tallies } and @tallies.size == verdicts.size
+  claim every at, verdict in verdicts { counts(verdict, (old @tallies)[at], @tallies[at]) }
+
   for at, verdict in verdicts {
     edit tally = @tallies[at]
     match verdict {
@@ -139,6 +149,11 @@ pub fn findings(line_number: Int, line: Line, layout: Layout, cells: [Cell]) -> 
   found
 }
 
+pub spec fn names_check(text: Str, number: Int) -> Bool {
+  opaque
+  text.ends_with(" (check {number})")
+}
+
 // Returns a finding for each check that the record failed, in the table's order.
 pub fn check_findings(
   line_number: Int,
@@ -148,8 +163,31 @@ pub fn check_findings(
   checks: [Check],
   verdicts: [Verdict],
 ) -> List<Text> {
+  proved require all_suit(checks, layout),
+    cells.size == layout.fields.size,
+    verdicts.size == checks.size
+
+  // Each failure has its own finding, which names its record, its field and its check.
+  claim result.size == failures(verdicts, verdicts.size).size
+  claim every index, at in failures(verdicts, verdicts.size) {
+    opens_with(
+      result[index],
+      record_name(line_number, line, layout),
+      layout.fields[checks[at].field],
+    ) and names_check(result[index], at + 1)
+  }
+
   var found = List<Text>()
   for at, verdict in verdicts {
+    invariant found.size == failures(verdicts, at).size
+    invariant every index, each in failures(verdicts, at) {
+      opens_with(
+        found[index],
+        record_name(line_number, line, layout),
+        layout.fields[checks[each].field],
+      ) and names_check(found[index], each + 1)
+    }
+
     if verdict is :failed(first_line) {
       check = checks[at]
       earlier = if first_line is some(number) { "; it was first on line {number}" } else { "" }
@@ -163,6 +201,7 @@ pub fn check_findings(
 
 fn finding(line_number: Int, line: Line, layout: Layout, field: Field, expected: Str) -> Text {
   claim opens_with(result, record_name(line_number, line, layout), field)
+  claim result.ends_with(expected)
 
   place = "{record_name(line_number, line, layout)}: {field_name(field)}"
   "{place} is {contents(line.at(field.columns))}, but {expected}"

@@ -1,7 +1,8 @@
 // Decides whether a record fails, passes or skips each of the user's checks.
-import ./checks { Check, Comparison }
-import ./layout { Field }
-import ./number { Number }
+import ./checks { Bound, Check, Comparison, all_suit }
+import ./layout { Field, Layout }
+import ./measurement
+import ./number { Number, is_below }
 import ./record { Cell }
 
 // A duplicate's failure has the line of the first record like it.
@@ -11,17 +12,102 @@ pub type Verdict = skipped | passed | failed(first_line: Int?)
 // `unique` puts anything there.
 pub type Seen = Map<List<Text>, Int>
 
+// README.md's four reasons to skip a record.
+spec fn skips(check: Check, layout: Layout, cells: [Cell]) -> Bool {
+  if check.when is some(when) {
+    cell = cells[when.field]
+    if not when.codes.has(cell.text) or cell.is_left_out() { return true }
+  }
+
+  if any at in check.operands() { cells[at].is_left_out() } { return true }
+  if cells[check.field].text == "" and check.test is not :required { return true }
+  check.test is :compare(_, _) and any at in check.operands() {
+    cells[at].text == ""
+      or (cells[at].text == "N" and layout.fields[at].item is "58" | "59" | "60" | "61" | "62")
+  }
+}
+
+spec fn value_at(at: Size, layout: Layout, cells: [Cell]) -> Number? {
+  is_numeric = layout.fields[at].kind is :number(_) or measurement.are_digits(cells[at].text.bytes)
+  if is_numeric { Number.read(cells[at].text) } else { none }
+}
+
+spec fn limit_of(bound: Bound, layout: Layout, cells: [Cell]) -> Number? {
+  match bound {
+    :number(number) => number
+    :field(other) => value_at(other, layout, cells)
+  }
+}
+
+// README.md's table of tests, for a record that isn't skipped.
+spec fn fails_test(check: Check, layout: Layout, cells: [Cell], seen: Seen) -> Bool {
+  match check.test {
+    :required => cells[check.field].text == ""
+    :one_of(codes) => not codes.has(cells[check.field].text)
+    :unique(_) => seen.has(check.operands().map(at => cells[at].text))
+    :compare(comparison, bound) => {
+      own = value_at(check.field, layout, cells) else return true
+      limit = limit_of(bound, layout, cells) else return true
+      if comparison is :at_least { is_below(own, limit) } else { is_below(limit, own) }
+    }
+  }
+}
+
+// True if this is the right verdict, for a check that has seen these records before.
+pub spec fn is_right(
+  verdict: Verdict,
+  check: Check,
+  layout: Layout,
+  cells: [Cell],
+  seen: Seen,
+) -> Bool {
+  opaque
+  if skips(check, layout, cells) { return verdict is :skipped }
+  if not fails_test(check, layout, cells, seen) { return verdict is :passed }
+  key = check.operands().map(at => cells[at].text)
+  verdict == :failed(if check.test is :unique(_) { seen.get(key) } else { none })
+}
+
+// A check for duplicates remembers each record that passes it, and nothing else ever changes.
+pub spec fn remembers(
+  line_number: Int,
+  check: Check,
+  cells: [Cell],
+  verdict: Verdict,
+  before: Seen,
+  after: Seen,
+) -> Bool {
+  opaque
+  is_new = check.test is :unique(_) and verdict is :passed
+  every key: List<Text> {
+    if is_new and key == check.operands().map(at => cells[at].text) {
+      after.get(key) == line_number
+    } else {
+      after.get(key) == before.get(key)
+    }
+  }
+}
+
 // Returns a verdict for each check, in the table's order. Each check has its own entry in `seen`.
 pub fn judge_all(
   line_number: Int,
   checks: [Check],
-  fields: [Field],
+  layout: Layout,
   cells: [Cell],
   edit seen: [Seen],
 ) -> List<Verdict> {
+  proved require all_suit(checks, layout),
+    seen.size == checks.size,
+    record.are_cells_of(cells, layout)
+  claim result.size == checks.size
+  claim every at, check in checks {
+    is_right(result[at], check, layout, cells, (old seen)[at])
+      and remembers(line_number, check, cells, result[at], (old seen)[at], seen[at])
+  }
+
   var verdicts = List<Verdict>()
   for at, check in checks {
-    verdicts.push(judge(line_number, check, fields, cells, edit seen[at]))
+    verdicts.push(judge(line_number, check, layout, cells, edit seen[at]))
   }
 
   verdicts
@@ -30,18 +116,28 @@ pub fn judge_all(
 fn judge(
   line_number: Int,
   check: Check,
-  fields: [Field],
+  layout: Layout,
   cells: [Cell],
   edit seen: Seen,
 ) -> Verdict {
-  if is_skipped(check, fields, cells) { return :skipped }
+  proved require check.suits(layout), record.are_cells_of(cells, layout)
+  claim is_right(result, check, layout, cells, old seen)
+  claim remembers(line_number, check, cells, result, old seen, seen)
 
-  (field, cell) = (fields[check.field], cells[check.field])
+  // The harm would be a blank that passes or fails a comparison, as if it were zero.
+  claim if check.test is :compare(_, bound) and result is not :skipped {
+    cells[check.field].text != "" and if bound is :field(other) { cells[other].text != "" }
+  }
+
+  if is_skipped(check, layout, cells) { return :skipped }
+
+  (field, cell) = (layout.fields[check.field], cells[check.field])
   passes = match check.test {
     :required => not cell.text.is_empty()
     :one_of(codes) => codes.has(cell.text)
     :compare(comparison, :number(limit)) => is_within(field, cell, comparison, limit)
-    :compare(comparison, :field(other)) => number_in(fields[other], cells[other]) is some(limit)
+    :compare(comparison, :field(other)) => number_in(layout.fields[other], cells[other])
+        is some(limit)
       and is_within(field, cell, comparison, limit)
     :unique(further) => {
       key = [cell.text] + further.map(at => cells[at].text)
@@ -54,7 +150,7 @@ fn judge(
   if passes { :passed } else { :failed(none) }
 }
 
-fn is_skipped(check: Check, fields: [Field], cells: [Cell]) -> Bool {
+fn is_skipped(check: Check, layout: Layout, cells: [Cell]) -> Bool {
   // No code is empty, so this also skips a cell that's blank or was left empty.
   if check.when is some(when) and not when.codes.has(cells[when.field].text) { return true }
 
@@ -62,8 +158,8 @@ fn is_skipped(check: Check, fields: [Field], cells: [Cell]) -> Bool {
   match check.test {
     :required => was_left_empty(cell)
     :one_of(_) => cell.text.is_empty()
-    :compare(_, bound) => has_no_value(fields[check.field], cell)
-      or (bound is :field(other) and has_no_value(fields[other], cells[other]))
+    :compare(_, bound) => has_no_value(layout.fields[check.field], cell)
+      or (bound is :field(other) and has_no_value(layout.fields[other], cells[other]))
     :unique(further) => cell.text.is_empty() or further.any(at => was_left_empty(cells[at]))
   }
 }
@@ -90,10 +186,23 @@ fn is_within(field: Field, cell: Cell, comparison: Comparison, limit: Number) ->
 // Such a cell is empty, though its field isn't blank. It has a finding already.
 fn was_left_empty(cell: Cell) -> Bool { cell.problem is some(:not_a_number | :control_character) }
 
+// Which of the first `count` checks failed.
+pub spec fn failures(verdicts: [Verdict], count: Int) -> [Int] {
+  require 0 <= count <= verdicts.size
+  claim every at in result { 0 <= at < count }
+
+  range_list(0, count).filter(at => verdicts[at] is :failed(_))
+}
+
 // The positions of the fields that failed a check. One that failed several is there for each.
 pub fn failed_fields(checks: [Check], verdicts: [Verdict]) -> List<Size> {
+  proved require verdicts.size == checks.size
+  claim result == failures(verdicts, verdicts.size).map(at => checks[at].field)
+
   var fields = List<Size>()
   for at, verdict in verdicts {
+    invariant fields == failures(verdicts, at).map(each => checks[each].field)
+
     if verdict is :failed(_) { fields.push(checks[at].field) }
   }
 
