@@ -2,7 +2,7 @@
 
 Converts fixed-width National Bridge Inventory records, as FHWA's 1995 Recording and Coding Guide
 defines them, to CSV. It restores implied decimals, and reports condition ratings that don't fit the
-structure's type.
+structure's type. You can add checks of your own, on any field.
 
     stet release -o out/nbi
     out/nbi examples/bridges.txt > bridges.csv 2> report.txt
@@ -52,7 +52,7 @@ guide before you rely on it. Left out are:
 - What codes mean. That goes for special values too: a clearance of 9999, which means no
   restriction, is written as 99.99, and would skew an average.
 - Decimal degrees, which wouldn't be exact. Latitude and longitude each get three columns.
-- Checks on other items' codes and ranges, and the later SNBI and comma-delimited formats.
+- Built-in checks on other items' codes and ranges, and the later SNBI and comma-delimited formats.
 
 ## Your own table
     out/nbi --layout examples/layout.csv examples/bridges.txt
@@ -78,27 +78,80 @@ has a note that says so. If it lists any of the four, the run then exits with 1,
 holds. A table that lists none of them is one for converting, and can still exit with 0. Item 61
 doesn't count either way. To convert a rating without the check, leave its `item` empty.
 
+## Your own checks
+    out/nbi --checks examples/checks.csv examples/bridges.txt
+
+That table is for the built-in layout. It catches a bridge that's listed twice, a latitude with 75
+minutes, and a span that's longer than its structure:
+
+    field,test,value,when
+    structure_number,unique,state_code;record_type,
+    latitude_minutes,at_most,59,
+    longest_span_m,at_most,structure_length_m,record_type=1
+
+Each row is a check, numbered from 1. Fields go by their headings in the layout in use. A check sees
+each cell as the CSV shows it, so the code `02` isn't `2`, and it never sees a malformed line.
+
+| `test` | `value` | A record fails if |
+|-|-|-|
+| `required` | nothing | the field is blank |
+| `one_of` | codes, with `;` between | the field is none of them |
+| `at_least`, `at_most` | a number, or else a heading | the field is less, or more, than that |
+| `unique` | nothing, or further headings, with `;` between | an earlier record that this check didn't skip has the same cells in the field and all of those |
+
+A number is digits, perhaps with a point and more digits, and comparisons are exact. A text field
+that's all digits, such as a year, is a whole number. Other text on either side fails the
+comparison. In the further headings of `unique`, a blank equals only a blank.
+
+The column `when` is optional. It's empty, or has a heading, `=` and codes, like `record_type=1;2`.
+Blanks around headings and codes don't count. Before any test, a check skips a record if:
+- its `when` cell is none of those codes;
+- any cell that it names was left empty for a bad number or a control character;
+- its field is blank, unless the test is `required`;
+- it's a comparison, and either side is blank, or is N in one of items 58 to 62.
+
+A record that fails is suspect, and keeps its cells. Each failure has a finding, after the record's
+others, and each check has a line just before the summary:
+
+    line 4, structure "3": longest_span_m (item 48, columns 218-222) is "00356", but it should be a number that's at most structure_length_m, which is "35.5"; its cell is 35.6 (check 3)
+    check 3: 1 failed, 3 passed, 0 skipped
+
+A table with no checks is refused, with exit 2 and no CSV. So is one with an unknown heading or
+test, an empty code, or a `value` or `when` of the wrong form, and the message names its line.
+
+A `unique` check keeps the cells that it has seen in memory. For 750,000 records and three fields,
+that's about 130 MB.
+
 ## What's proved, and what's only tested
 **Proved, for any line and any table that's accepted:**
 - A field is the characters in its own columns, even after an accented letter. In a line that isn't
   UTF-8, each byte is one column, and its character depends on that byte alone.
-- A rating is suspect exactly when the characters in its column, the type's and item 5A's break the
+- A rating is a mismatch exactly when the characters in its column, the type's and item 5A's break the
   rules above. Only 19 is a culvert, and only 2 or A to Z excuses a blank. A type that isn't 00 to
   22 is suspect. Items 58 to 62 are checked wherever the table puts them.
 - A measurement keeps its exact value, with the point where its field's decimals put it. One that
   isn't right-aligned digits is left empty, and is suspect unless it's blank.
 - Text without control characters loses only the blanks around it, and a blank stays empty.
-- Each suspect field gets one finding, and no other field does. It opens with the record's line and
-  structure number, and the field's heading, item and columns. `suspect_fields` names the same
-  fields.
+- Each field that those rules make suspect gets one finding. So does each failed check, after those
+  and in the table's order, ending with its number. A row has no other findings. Each opens with the
+  record's line and structure number, and the field's heading, item and columns. `suspect_fields`
+  names the same fields, once each and in the layout's order.
+- Checks change no field's cell, and take away no row or finding. They never see a malformed line.
+- Each check fails, passes or skips each converted record by the rules above, and counts it once,
+  under that verdict. A comparison uses the exact values, and skips a blank.
+- `unique` fails a record exactly when it remembers the same cells, and gives the line that it
+  remembers. It remembers each record that passes, and forgets none. That it starts with nothing,
+  and is handed its memory from one line to the next, is only tested.
 - A line isn't read until the byte-order marks before it have been skipped, however many. Skipping a
   mark takes nothing else with it.
 - A line of an accepted length gets a row, with its line number and each cell under its own heading.
-  Any other line is reported as malformed. Working that out uses no other line, and can't crash.
-- A conversion that finishes has used the table that you chose, has read to the end of the input,
-  has passed each line's row and findings to be written, and has counted them correctly. It gives 0
-  if there were no findings or malformed lines, all the lines had one length, and the table lists
-  either the type and all four ratings, or none of the four. Otherwise it gives 1.
+  Any other line is reported as malformed. Working that out can't crash, and uses no other line,
+  except through what `unique` remembers.
+- A conversion that finishes has used the layout and the checks that you chose, has read to the end
+  of the input, has passed each line's row and findings to be written, and has counted them
+  correctly. It gives 0 if there were no findings or malformed lines, all the lines had one length,
+  and the layout lists either the type and all four ratings, or none of the four. Otherwise it
+  gives 1.
 
 **Where the proofs stop.** Apart from the marks, they start from a line's bytes and from a table's
 row once it's been read as CSV, and end where a row or a finding is passed to be written. So these
@@ -107,14 +160,16 @@ are only tested:
   sample record. That was written without the guide too, so it catches a later slip, and not a wrong
   memory.
 - Reading the options and a table's CSV, which tables are refused, and which lengths are accepted.
+- Turning a row of your checks into its fields, test, value and `when`.
 - Splitting the input into lines, and so that a file gives the same results with marks as without.
 - Which character each byte stands for in Windows-1252. All 256 are tested.
 - The CSV's quoting and line endings, and that its heading row is written.
 - How the report quotes a structure number, what a finding says after it names its field, the notes,
-  the line about mixed lengths, and the summary's wording.
+  the line about mixed lengths, and the wording of the checks' lines and the summary.
 - Exiting with the code that the run gave, or with 2 when input can't be read or output is lost.
 
 One test compares the whole CSV and report with a model's, on generated tables and files. Another
-converts 750,000 lines, which takes a few seconds.
+does so for what generated checks add. Two convert 750,000 lines, one of them with a dozen checks,
+and each takes a few seconds.
 
 **Checked at run time:** that the built-in table can be read. A test reads it too.

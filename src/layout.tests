@@ -85,3 +85,8 @@ test "a record ends where its table does, or where the guide's does" {
   expect parse("{header},a,5,9,,\n,b,1,2,,").record_lengths() == [9, 432]
   expect parse("{header},a,436,445,,").record_lengths() == [445]
 }
+
+test "only a table's first byte-order mark is dropped" {
+  expect refusal("\u{feff}\u{feff}{header}58,a,1,1,,").starts_with("item: there's no column")
+  expect parse("\u{feff}{header}\u{feff}58,a,1,1,,").fields[0].item == "\u{feff}58"
+}

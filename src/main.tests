@@ -394,3 +394,51 @@ test "a bad table or length stops the run before any output" with scenarios {
       == CommandResult { exit_code: 2, stderr: "nbi: {message}\n" }
   })
 }
+
+const example_checks: Str = embed "../examples/checks.csv"
+
+fn culvert(id: Str, minutes: Str, span: Str) -> Text {
+  record_with([
+    (1, "014"),
+    (18, id),
+    (19, "1"),
+    (132, minutes),
+    (203, "19"),
+    (218, span),
+    (223, "000355"),
+    (259, "NNN87"),
+  ])
+}
+
+test "the example's checks catch a duplicate, 75 minutes and a span that's too long"
+    with scenarios {
+  records = [
+    culvert("1", minutes: "27", span: "00355"),
+    culvert("1", minutes: "27", span: "00120"),
+    culvert("2", minutes: "75", span: "00120"),
+    culvert("3", minutes: "59", span: "00356"),
+  ]
+  with_tool(() => {
+    write_file("checks", example_checks)
+    expect run_command("", input: records.join("\n")).exit_code == 0
+    ran = run_command("--checks checks", input: records.join("\n"))
+    expect ran.exit_code == 1 and ran.stderr == """
+      line 2, structure "1": structure_number (item 8, columns 4-18) is "              1", but it should be unique among records with the same state_code, record_type; it was first on line 1 (check 1)
+      line 3, structure "2": latitude_minutes (item 16, columns 132-133) is "75", but it should be a number that's at most 59; its cell is 75 (check 2)
+      line 4, structure "3": longest_span_m (item 48, columns 218-222) is "00356", but it should be a number that's at most structure_length_m, which is "35.5"; its cell is 35.6 (check 3)
+      check 1: 1 failed, 3 passed, 0 skipped
+      check 2: 1 failed, 3 passed, 0 skipped
+      check 3: 1 failed, 3 passed, 0 skipped
+      4 lines read: 4 converted (3 suspect), 0 malformed
+
+      """
+  })
+}
+
+test "printing the layout reads no table of checks" with scenarios {
+  with_tool(() => {
+    expect run_command("--print-layout --checks missing") == run_command("--print-layout")
+    expect run_command("in --checks missing")
+      == CommandResult { exit_code: 2, stderr: "nbi: \"missing\": no such file or folder\n" }
+  })
+}
