@@ -424,7 +424,7 @@ test "the example's checks catch a duplicate, 75 minutes and a span that's too l
     ran = run_command("--checks checks", input: records.join("\n"))
     expect ran.exit_code == 1 and ran.stderr == """
       line 2, structure "1": structure_number (item 8, columns 4-18) is "              1", but it should be unique among records with the same state_code, record_type; it was first on line 1 (check 1)
-      line 3, structure "2": latitude_minutes (item 16, columns 132-133) is "75", but it should be a number that's at most 59; its cell is 75 (check 2)
+      line 3, structure "2": latitude_minutes (item 16, columns 132-133) is "75", but it should be a number that's at most 59 (check 2)
       line 4, structure "3": longest_span_m (item 48, columns 218-222) is "00356", but it should be a number that's at most structure_length_m, which is "35.5"; its cell is 35.6 (check 3)
       check 1: 1 failed, 3 passed, 0 skipped
       check 2: 1 failed, 3 passed, 0 skipped

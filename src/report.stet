@@ -191,7 +191,7 @@ pub fn check_findings(
     if verdict is :failed(first_line) {
       check = checks[at]
       earlier = if first_line is some(number) { "; it was first on line {number}" } else { "" }
-      expected = "{check_expectation(check, layout, cells)}{earlier} (check {at + 1})"
+      expected = "{check_expectation(check, line, layout, cells)}{earlier} (check {at + 1})"
       found.push(finding(line_number, line, layout, layout.fields[check.field], expected))
     }
   }
@@ -263,7 +263,7 @@ fn expectation(problem: Problem) -> Text {
   }
 }
 
-fn check_expectation(check: Check, layout: Layout, cells: [Cell]) -> Text {
+fn check_expectation(check: Check, line: Line, layout: Layout, cells: [Cell]) -> Text {
   expected = match check.test {
     :required => return "it's required"
     :one_of(codes) => "it should be one of {codes.map(code => quoted(code)).join(", ")}"
@@ -282,7 +282,8 @@ fn check_expectation(check: Check, layout: Layout, cells: [Cell]) -> Text {
     }
   }
 
-  // A finding opens with what's written, which lacks the point that the check saw.
-  is_number = layout.fields[check.field].kind is :number(_)
-  if is_number { "{expected}; its cell is {cells[check.field].text}" } else { expected }
+  // A finding opens with what's written, but the check saw the number as the CSV shows it.
+  (field, shown) = (layout.fields[check.field], cells[check.field].text)
+  differs = field.kind is :number(_) and shown != line.at(field.columns)
+  if differs { "{expected}; its cell is {shown}" } else { expected }
 }
