@@ -56,6 +56,7 @@ pub fn Number.is_less(self, other: Number) -> Bool {
   proof padding_scales(self, width, places)
   proof padding_scales(other, width, places)
   for at in 0..width + places {
+    // The numbers agree so far, so the first digit that differs decides.
     invariant left[..at] == right[..at]
 
     (mine, theirs) = (@digit(width, at), other.digit(width, at))

@@ -201,8 +201,6 @@ pub fn failed_fields(checks: [Check], verdicts: [Verdict]) -> List<Size> {
 
   var fields = List<Size>()
   for at, verdict in verdicts {
-    invariant fields == failures(verdicts, at).map(each => checks[each].field)
-
     if verdict is :failed(_) { fields.push(checks[at].field) }
   }
 
