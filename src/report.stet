@@ -166,6 +166,8 @@ pub fn check_findings(
   proved require all_suit(checks, layout),
     cells.size == layout.fields.size,
     verdicts.size == checks.size
+  proved require layout.fits_in(line.length)
+  claim never panics
 
   // Each failure has its own finding, which names its record, its field and its check.
   claim result.size == failures(verdicts, verdicts.size).size
@@ -264,6 +266,9 @@ fn expectation(problem: Problem) -> Text {
 }
 
 fn check_expectation(check: Check, line: Line, layout: Layout, cells: [Cell]) -> Text {
+  proved require check.suits(layout), cells.size == layout.fields.size, layout.fits_in(line.length)
+  claim never panics
+
   expected = match check.test {
     :required => return "it's required"
     :one_of(codes) => "it should be one of {codes.map(code => quoted(code)).join(", ")}"

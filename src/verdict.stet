@@ -136,9 +136,10 @@ fn judge(
     :required => not cell.text.is_empty()
     :one_of(codes) => codes.has(cell.text)
     :compare(comparison, :number(limit)) => is_within(field, cell, comparison, limit)
-    :compare(comparison, :field(other)) => number_in(layout.fields[other], cells[other])
-        is some(limit)
-      and is_within(field, cell, comparison, limit)
+    :compare(comparison, :field(other)) => {
+      value = number_in(layout.fields[other], cells[other])
+      value is some(limit) and is_within(field, cell, comparison, limit)
+    }
     :unique(further) => {
       key = [cell.text] + further.map(at => cells[at].text)
       if seen.get(key) is some(first_line) { return :failed(first_line) }
