@@ -1,8 +1,12 @@
 # Notes
 
 ## Open questions
-- **Is `12.5` in a text field a number to a comparison?** Only text that's all digits is taken to be
-  one, so this is "other text", and fails. Only a measurement or a check's own value may have a point.
+- **Should a `no_value` code hide a rating that doesn't fit?** The ticket says that a code earns no
+  finding, but rule 1 outranks it. So with the code `N` on item 58, a bridge whose deck is N gets an
+  empty cell, and is still reported and named in `suspect_fields`. A culvert's is just emptied.
+- **Should a type that's one of its codes pass in silence?** It does, as the ticket says. If that
+  code isn't two digits, as with `XX`, nothing then says that the ratings had no type to be checked
+  against.
 
 ## Rules that must always hold
 1. Every rating that doesn't fit its structure's type is reported, with its record and field, and a
@@ -23,6 +27,10 @@
     there.
 12. Each check fails, passes or skips every converted record, and reports exactly those that fail.
 13. A check never rounds, and never takes a blank for zero.
+14. A `no_value` code empties only a cell that equals it, in its own field. Every other field's cell
+    is as it would be without the code.
+15. A table without codes gives the same CSV, report and exit code as one with no `no_value` column,
+    and empties nothing.
 
 ## Other rules
 - An empty line is malformed. An empty file gives just the headings, and exits with 0 unless its
@@ -39,11 +47,16 @@
 - A layout's items match without regard to case or leading zeros, so 043b is 43B.
 - A layout is refused if it lists item 5A, 8, 43, 43B or one of 58 to 62 twice or as a number, or
   gives one of them other than 8 a width that isn't the guide's.
+- Ratings are judged by what's written in them, in the type and in item 5A, even where a `no_value`
+  code empties those cells. Only items 58, 59, 60 and 62 keep a finding despite a code, since the
+  channel's rating (61) doesn't depend on the type.
+- A finding quotes what's written, even if that's a `no_value` code. So does its structure number.
 - A table of either kind may start with one byte-order mark, and any other is part of its cell.
 - A table of either kind may have its columns in any order and any case, and others are ignored.
   Its empty lines are ignored too, so they don't count in the checks' numbers.
 - A check's headings, test and codes match only in the same case. `line` and `suspect_fields` aren't
   fields, so a check can't name them.
+- `12.5` in a text field isn't a number, and fails a comparison.
 - A heading or a code in `when` may contain `=`. The heading is the longest one that fits.
 - `--print-layout` converts nothing and reads no table, so it exits with 0 even beside `--layout` or
   `--checks`.
