@@ -1,7 +1,7 @@
 // The user's own checks, which come from a CSV table. A check knows a field by its position in the
 // layout.
 import csv
-import ./layout { Invalid, Layout }
+import ./layout { Invalid, Layout, read_codes }
 import ./number { Number }
 
 pub table Comparison | words: Str {
@@ -135,17 +135,4 @@ fn read_heading(heading: Str, layout: Layout) -> Size {
 
   find_heading(heading, layout)
     else fail Invalid { message: "the layout has no heading \"{heading.trim()}\"" }
-}
-
-fn read_codes(text: Str) -> Set<Text> {
-  claim if succeeds { not result.has("") }
-
-  var codes = Set<Text>()
-  for written in text.split(';') {
-    code = written.trim()
-    if code.is_empty() { fail Invalid { message: "a code is empty" } }
-    codes.add(code)
-  }
-
-  codes
 }

@@ -11,7 +11,13 @@ pub data Columns { start: Column, end: Column } where start <= end
 pub type Kind = text | number(Places) | rating(Component) | design
 
 // `item` is the field's number in the guide, such as 43B, and is empty if it has none.
-pub data Field { item: Text, heading: Text, columns: Columns, kind: Kind }
+pub data Field {
+  item: Text,
+  heading: Text,
+  columns: Columns,
+  kind: Kind,
+  no_value: Set<Text> = Set(),  // the codes that mean no value, as the CSV would show them
+}
 
 // Each optional gives the columns of an item that the checks or the report need, if there is one.
 pub type Layout {
@@ -78,12 +84,13 @@ data Row {
   end: Column,
   decimals: Places?,
   kind: RowKind?,
+  no_value: Text = "",
 }
 
 type RowKind = text | number
 Row is csv.Csv
 
-const row_options = csv.RecordOptions { allow_missing: ["kind"], trim_cells: true }
+const row_options = csv.RecordOptions { allow_missing: ["kind", "no_value"], trim_cells: true }
 
 type Role = structure_number | record_type | design | rating(Component)
 
@@ -158,7 +165,8 @@ fn Layout.add(edit self, row: Row) {
   // FHWA's own headings write an item as 043B.
   item = row.item.trim_start_chars("0").upper_ascii()
   columns = Columns { start: row.start, end: row.end }
-  field = Field { item, heading, columns, kind: row.field_kind() }
+  no_value = if row.no_value.is_empty() { Set<Text>() } else { read_codes(row.no_value) }
+  field = Field { item, heading, columns, kind: row.field_kind(), no_value }
   if known_item(item) is some(known) { @add_known(field, known) } else { @fields.push(field) }
 }
 
@@ -181,6 +189,20 @@ fn Row.field_kind(self) -> Kind {
     some(:number) => :number(places)
     none => if places > 0 { :number(places) } else { :text }
   }
+}
+
+// Reads codes with `;` between them, for a layout or for a check.
+pub fn read_codes(text: Str) -> Set<Text> {
+  claim if succeeds { not result.has("") }
+
+  var codes = Set<Text>()
+  for written in text.split(';') {
+    code = written.trim()
+    if code.is_empty() { fail Invalid { message: "a code is empty" } }
+    codes.add(code)
+  }
+
+  codes
 }
 
 fn Layout.add_known(edit self, take field: Field, known: KnownItem) {

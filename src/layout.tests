@@ -90,3 +90,21 @@ test "only a table's first byte-order mark is dropped" {
   expect refusal("\u{feff}\u{feff}{header}58,a,1,1,,").starts_with("item: there's no column")
   expect parse("\u{feff}{header}\u{feff}58,a,1,1,,").fields[0].item == "\u{feff}58"
 }
+
+const coded_header = "item,heading,start,end,decimals, No_Value\n"
+
+test "a field may have codes that mean no value, and blanks around them don't count" {
+  layout = parse("{coded_header},a,1,3,1, 99.9 ; 0.0\n,b,1,9,,NOT SET;n;n\n,c,1,3,,\n,d,1,3,,\" \"")
+  expect layout.fields.map(field => field.no_value.keys().join("|"))
+    == ["99.9|0.0", "NOT SET|n", "", ""]
+}
+
+test "an empty code is refused with its line" {
+  codes = each("99.99;", ";99.99", "1;;2", "1; ;2", ";")
+  expect refusal("{coded_header}8,id,1,4,,\n10,clear,5,8,2,{codes}") == "a code is empty, on line 3"
+}
+
+test "the built-in table has no codes" {
+  expect guide().fields.all(field => field.no_value.is_empty())
+  expect guide_table.starts_with(header)
+}
