@@ -27,6 +27,7 @@ pub type Layout {
   pub readonly design: Columns? = none,
 }
   claim every field in @fields { suits_its_item(field) }
+  claim every field in @fields { not field.no_value.has("") }
   claim locates(@fields, "8", @structure_number)
   claim locates(@fields, "5A", @record_type)
   claim locates_design(@fields, @design)
@@ -207,6 +208,7 @@ pub fn read_codes(text: Str) -> Set<Text> {
 
 fn Layout.add_known(edit self, take field: Field, known: KnownItem) {
   proved require known_item(field.item) == known, field.kind is :text | :number(_)
+  proved require not field.no_value.has("")
 
   item = copy field.item
   columns = field.columns

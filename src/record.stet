@@ -26,7 +26,7 @@ pub spec fn are_cells_of(cells: [Cell], layout: Layout) -> Bool {
   }
 }
 
-// True if `cell` is right for a field that holds `written`.
+// True if `cell` is right for a field that holds `written`, before its codes are applied.
 pub spec fn converts(written: Str, kind: Kind, cell: Cell) -> Bool {
   opaque
   text = written.trim_chars(" ")
@@ -54,6 +54,24 @@ pub spec fn converts(written: Str, kind: Kind, cell: Cell) -> Bool {
   cell.text == text
     and cell.problem is not some(:control_character)
     and (kind is not :text or cell.problem is none)
+}
+
+// The cell that a field would have if the layout had no codes.
+spec fn plain_cell(line: Line, layout: Layout, field: Field) -> Cell {
+  read_cell(line.at(field.columns), field.kind, structure_of(line, layout))
+}
+
+// True if that cell is one of the field's own codes. One that was left out matches none.
+pub spec fn holds_code(line: Line, layout: Layout, field: Field) -> Bool {
+  plain = plain_cell(line, layout, field)
+  field.no_value.has(plain.text) and not plain.is_left_out()
+}
+
+// True for the four ratings that have to fit the type, whatever their codes, and for the channel's
+// unless it holds one.
+pub spec fn is_checked_rating(line: Line, layout: Layout, field: Field) -> Bool {
+  field.item is "58" | "59" | "60" | "62"
+    or (field.item == "61" and not holds_code(line, layout, field))
 }
 
 // The characters in an item's columns. There are none if the layout lacks the item.
@@ -84,29 +102,39 @@ pub spec fn is_listed(design: [Int]) -> Bool { design is ['0' | '1', '0'..='9'] 
 // be less than the layout's last column.
 pub fn read_cells(line: Line, layout: Layout, lengths: [Column]) -> List<Cell>? {
   claim (result is not none) == lengths.any(length => length == line.length)
-  claim if result is some(cells) {
-    cells.size == layout.fields.size and every at, field in layout.fields {
-      cells[at] == read_cell(line.at(field.columns), field.kind, structure_of(line, layout))
-    }
-  }
-
   claim if result is some(cells) { are_cells_of(cells, layout) }
 
-  // Each cell comes from the characters in its field's own columns.
+  // A code empties just the cell that equals it. That's no fault, unless it's one of the four
+  // ratings.
   claim if result is some(cells) {
     every at, field in layout.fields {
-      any written: Text {
-        utf8_chars(written) == line.written_in(field.columns)
-          and converts(written, field.kind, cells[at])
+      plain = plain_cell(line, layout, field)
+      if holds_code(line, layout, field) {
+        kept = if field.item is "58" | "59" | "60" | "62" { plain.problem } else { none }
+        cells[at].text == "" and cells[at].problem == kept
+      } else {
+        cells[at] == plain
       }
     }
   }
 
-  // A type passes only if it's 00 to 22, so ratings can't go unchecked for want of one.
+  // Before that, each cell comes from the characters in its field's own columns.
+  claim if result is not none {
+    every field in layout.fields {
+      any written: Text {
+        utf8_chars(written) == line.written_in(field.columns)
+          and converts(written, field.kind, plain_cell(line, layout, field))
+      }
+    }
+  }
+
+  // A type passes only if it's 00 to 22 or one of its codes, so ratings can't go unchecked for want
+  // of one unless the user's table allows it.
   claim if result is some(cells) {
     every at, field in layout.fields {
       if field.item is "43" | "43B" and cells[at].problem is not some(:control_character) {
-        (cells[at].problem is none) == is_listed(code_in(line, layout.design))
+        (cells[at].problem is none)
+          == (is_listed(code_in(line, layout.design)) or holds_code(line, layout, field))
       }
     }
   }
@@ -114,7 +142,7 @@ pub fn read_cells(line: Line, layout: Layout, lengths: [Column]) -> List<Cell>? 
   // A rating is suspect exactly when the characters in the line make it a mismatch.
   claim if result is some(cells) {
     every at, field in layout.fields {
-      if field.item is "58" | "59" | "60" | "61" | "62" {
+      if is_checked_rating(line, layout, field) {
         (cells[at].problem is not none) == is_mismatch(line, layout, field)
       }
     }
@@ -125,8 +153,17 @@ pub fn read_cells(line: Line, layout: Layout, lengths: [Column]) -> List<Cell>? 
   layout.fields.map(field => {
     written = line.at(field.columns)
     proof fits_unless_mismatch(line, layout, field, written, structure)
-    read_cell(written, field.kind, structure)
+    apply_codes(read_cell(written, field.kind, structure), field)
   })
+}
+
+// No code is empty, so none matches a cell that was left out.
+fn apply_codes(take cell: Cell, field: Field) -> Cell {
+  if not field.no_value.has(cell.text) { return cell }
+
+  // A rating that doesn't fit its structure's type has to be reported, whatever the table says.
+  depends_on_type = field.kind is :rating(component) and component is not :channel
+  Cell { text: "", problem: if depends_on_type { cell.problem } else { none } }
 }
 
 spec fn is_structure_in(line: Line, layout: Layout, structure: Structure) -> Bool {

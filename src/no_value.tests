@@ -1,0 +1,163 @@
+// These tests run the real main with a layout that has codes for no value.
+import server/scenarios { CommandResult, run_command, write_file }
+import ./main
+
+// Every layout here starts with an id in columns 1 to 4, and then has these fields.
+fn run_coded(fields: Str, input: Str, checks: Str? = none) -> CommandResult {
+  var ran = CommandResult {}, arguments = "--layout t.csv"
+  scenarios.run(main.main, autostart: false, () => {
+    write_file("t.csv", "item,heading,start,end,decimals,no_value\n8,id,1,4,,\n{fields}")
+    if checks is some(rows) {
+      write_file("c.csv", "field,test,value,when\n{rows}")
+      arguments += " --checks c.csv"
+    }
+
+    ran = run_command(arguments, input: input)
+  })
+
+  ran
+}
+
+const note = "note: ratings weren't fully checked, as the layout lacks item 43B, 58, 59, 60, 62"
+const clear_and_rebuilt = "10,clear,5,8,2,99.99\n106,rebuilt,9,12,,0000\n"
+
+test "a code empties its own field's cell, and that's no fault" with scenarios {
+  expect run_coded(clear_and_rebuilt, "000199990000\n000299981987\n000000000000\n0004        \n")
+    == CommandResult {
+      stdout: """
+        line,id,clear,rebuilt,suspect_fields
+        1,0001,,,
+        2,0002,99.98,1987,
+        3,0000,0.00,,
+        4,0004,,,
+
+        """,
+      stderr: "{note}\n4 lines read: 4 converted (0 suspect), 0 malformed\n",
+    }
+}
+
+test "each of several codes matches a whole cell, in the same case" with scenarios {
+  input = "0001999NONE   \n0002000UNKNOWN\n0003  0  NONE \n0004998None   \n0005099NONE RD\n"
+  expect run_coded("56,left,5,7,1, 99.9 ; 0.0\n9,place,8,14,,NONE;UNKNOWN\n", input)
+    == CommandResult {
+      stdout: """
+        line,id,left,place,suspect_fields
+        1,0001,,,
+        2,0002,,,
+        3,0003,,,
+        4,0004,99.8,None,
+        5,0005,9.9,NONE RD,
+
+        """,
+      stderr: "{note}\n5 lines read: 5 converted (0 suspect), 0 malformed\n",
+    }
+}
+
+test "a code has to be the cell exactly as the CSV would show it" with scenarios {
+  fields = "10,clear,5,8,2,9999;99.990\n106,rebuilt,9,12,,0\n"
+  expect run_coded(fields, "000199990000\n00029999   0\n") == CommandResult {
+    stdout: "line,id,clear,rebuilt,suspect_fields\n1,0001,99.99,0000,\n2,0002,99.99,,\n",
+    stderr: "{note}\n2 lines read: 2 converted (0 suspect), 0 malformed\n",
+  }
+}
+
+test "a bad number matches no code, and fields that overlap go by their own" with scenarios {
+  input = "00019999\n0002XXXX\n0003999\n00040450\n"
+  expect run_coded("10,clear,5,8,2,99.99;XXXX\n,written,5,8,,\n", input) == CommandResult {
+    exit_code: 1,
+    stdout: """
+      line,id,clear,written,suspect_fields
+      1,0001,,9999,
+      2,0002,,XXXX,clear
+      4,0004,4.50,0450,
+
+      """,
+    stderr: """
+      line 2, structure "0002": clear (item 10, columns 5-8) is "XXXX", but a number should be right-aligned digits; its cell is left empty
+      line 3: malformed, not converted: it has 7 columns, but a record has 8 or 432
+      {note}
+      4 lines read: 3 converted (1 suspect), 1 malformed
+
+      """,
+  }
+}
+
+test "text with a control character matches no code" with scenarios {
+  ran = run_coded("9,place,5,7,,A\tB\n", "0001A\tB\n")
+  expect ran.exit_code == 1 and ran == run_coded("9,place,5,7,,\n", "0001A\tB\n")
+}
+
+test "an empty code stops the run before any output" with scenarios {
+  expect run_coded("10,clear,5,8,2,99.99;\n", "00019999\n") == CommandResult {
+    exit_code: 2,
+    stderr: "nbi: can't use the layout: a code is empty, on line 3\n",
+  }
+}
+
+test "a comparison skips a code" with scenarios {
+  checks = "clear,at_most,30,\nrebuilt,at_least,1900,\n"
+  ran = run_coded(clear_and_rebuilt, "000199990000\n000204501987\n000345000000\n", checks)
+  expect ran.exit_code == 1 and ran.stdout == """
+    line,id,clear,rebuilt,suspect_fields
+    1,0001,,,
+    2,0002,4.50,1987,
+    3,0003,45.00,,clear
+
+    """
+  expect ran.stderr.contains("check 1: 1 failed, 1 passed, 1 skipped\n")
+  expect ran.stderr.contains("check 2: 0 failed, 1 passed, 2 skipped\n")
+}
+
+test "a code is a blank to required, unique and when" with scenarios {
+  checks = "clear,required,,\nid,unique,rebuilt,\nid,required,,rebuilt=0000\n"
+  ran = run_coded(clear_and_rebuilt, "000199990000\n00010450    \n000104501987\n", checks)
+  expect ran.exit_code == 1 and ran.stdout == """
+    line,id,clear,rebuilt,suspect_fields
+    1,0001,,,clear
+    2,0001,4.50,,id
+    3,0001,4.50,1987,
+
+    """
+  expect ran.stderr.contains("check 3: 0 failed, 0 passed, 3 skipped\n")
+}
+
+const rated_fields = """
+  5A,route,5,5,,2
+  43B,type,6,7,,19;99;XX
+  58,deck,8,8,,N
+  59,sup,9,9,,N
+  60,sub,10,10,,N
+  61,channel,11,11,,N;X
+  62,cul,12,12,,N;X
+  """
+
+const rated_headings = "line,id,route,type,deck,sup,sub,channel,cul,suspect_fields\n"
+
+test "a code never makes a mismatch of a rating that fits" with scenarios {
+  (input, row) = each(
+    ("0001102777NN", "1,0001,1,02,7,7,7,,,"),
+    ("0001119NNN87", "1,0001,1,,,,,8,7,"),  // It's still a culvert.
+    ("0001202     ", "1,0001,,02,,,,,,"),   // It's still a route under a structure.
+  )
+  ran = run_coded(rated_fields, input)
+  expect ran.exit_code == 0 and ran.stdout == "{rated_headings}{row}\n"
+}
+
+test "a code in a rating or in the type never hides a mismatch" with scenarios {
+  expect run_coded(rated_fields, "0001102N778N\n0002119N7N8X\n") == CommandResult {
+    exit_code: 1,
+    stdout: "{rated_headings}1,0001,1,02,,7,7,8,,deck\n2,0002,1,,,7,,8,,sup;cul\n",
+    stderr: """
+      line 1, structure "0001": deck (item 58, column 8) is "N", but a structure that isn't a culvert should have a rating from 0 to 9
+      line 2, structure "0002": sup (item 59, column 9) is "7", but a culvert should have N
+      line 2, structure "0002": cul (item 62, column 12) is "X", but a culvert should have a rating from 0 to 9
+      2 lines read: 2 converted (2 suspect), 0 malformed
+
+      """,
+  }
+}
+
+test "a code in the type or the channel's rating earns no finding" with scenarios {
+  ran = run_coded(rated_fields, "00011{each("99", "XX")}777XN")
+  expect ran.exit_code == 0 and ran.stdout == "{rated_headings}1,0001,1,,7,7,7,,,\n"
+}
