@@ -25,9 +25,11 @@ pub type Layout {
   pub readonly structure_number: Columns? = none,
   pub readonly record_type: Columns? = none,
   pub readonly design: Columns? = none,
+  pub readonly has_codes: Bool = false,  // spares a layout without any from looking in every cell
 }
   claim every field in @fields { suits_its_item(field) }
   claim every field in @fields { not field.no_value.has("") }
+  claim @has_codes == any field in @fields { field.no_value.size > 0 }
   claim locates(@fields, "8", @structure_number)
   claim locates(@fields, "5A", @record_type)
   claim locates_design(@fields, @design)
@@ -168,7 +170,9 @@ fn Layout.add(edit self, row: Row) {
   columns = Columns { start: row.start, end: row.end }
   no_value = if row.no_value.is_empty() { Set<Text>() } else { read_codes(row.no_value) }
   field = Field { item, heading, columns, kind: row.field_kind(), no_value }
-  if known_item(item) is some(known) { @add_known(field, known) } else { @fields.push(field) }
+  if known_item(item) is some(known) { return @add_known(field, known) }
+  @has_codes = @has_codes or not field.no_value.is_empty()
+  @fields.push(field)
 }
 
 spec fn describes(row: Row, field: Field) -> Bool {
@@ -237,6 +241,7 @@ fn Layout.add_known(edit self, take field: Field, known: KnownItem) {
     }
   }
 
+  @has_codes = @has_codes or not field.no_value.is_empty()
   @fields.push(field)
 }
 

@@ -150,20 +150,27 @@ pub fn read_cells(line: Line, layout: Layout, lengths: [Column]) -> List<Cell>? 
 
   if not lengths.any(length => length == line.length) { return none }
   structure = structure_of(line, layout)
-  layout.fields.map(field => {
+  var cells = layout.fields.map(field => {
     written = line.at(field.columns)
     proof fits_unless_mismatch(line, layout, field, written, structure)
-    apply_codes(read_cell(written, field.kind, structure), field)
+    read_cell(written, field.kind, structure)
   })
+
+  if layout.has_codes {
+    for at, field in layout.fields { cells[at].apply_codes(field) }
+  }
+
+  cells
 }
 
 // No code is empty, so none matches a cell that was left out.
-fn apply_codes(take cell: Cell, field: Field) -> Cell {
-  if not field.no_value.has(cell.text) { return cell }
+fn Cell.apply_codes(edit self, field: Field) {
+  if not field.no_value.has(@text) { return }
+  @text = ""
 
   // A rating that doesn't fit its structure's type has to be reported, whatever the table says.
   depends_on_type = field.kind is :rating(component) and component is not :channel
-  Cell { text: "", problem: if depends_on_type { cell.problem } else { none } }
+  if not depends_on_type { @problem = none }
 }
 
 spec fn is_structure_in(line: Line, layout: Layout, structure: Structure) -> Bool {
