@@ -121,6 +121,18 @@ test "a code is a blank to required, unique and when" with scenarios {
   expect ran.stderr.contains("check 3: 0 failed, 0 passed, 3 skipped\n")
 }
 
+test "a code that fails required is quoted, with the reason" with scenarios {
+  expect run_coded(clear_and_rebuilt, "000199991987\n0002    1987\n", "clear,required,,\n").stderr
+    == """
+      line 1, structure "0001": clear (item 10, columns 5-8) is "9999", but it's required, and that code means no value (check 1)
+      line 2, structure "0002": clear (item 10, columns 5-8) is blank, but it's required (check 1)
+      {note}
+      check 1: 2 failed, 0 passed, 0 skipped
+      2 lines read: 2 converted (2 suspect), 0 malformed
+
+      """
+}
+
 const rated_fields = """
   5A,route,5,5,,2
   43B,type,6,7,,19;99;XX

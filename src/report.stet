@@ -269,8 +269,10 @@ fn check_expectation(check: Check, line: Line, layout: Layout, cells: [Cell]) ->
   proved require check.suits(layout), cells.size == layout.fields.size, layout.fits_in(line.length)
   claim never panics
 
+  (field, shown) = (layout.fields[check.field], cells[check.field].text)
   expected = match check.test {
-    :required => return "it's required"
+    :required if line.at(field.columns).trim_chars(" ").is_empty() => return "it's required"
+    :required => return "it's required, and that code means no value"
     :one_of(codes) => "it should be one of {codes.map(code => quoted(code)).join(", ")}"
     :compare(comparison, bound) => {
       limit = match bound {
@@ -288,7 +290,6 @@ fn check_expectation(check: Check, line: Line, layout: Layout, cells: [Cell]) ->
   }
 
   // A finding opens with what's written, but the check saw the number as the CSV shows it.
-  (field, shown) = (layout.fields[check.field], cells[check.field].text)
   differs = field.kind is :number(_) and shown != line.at(field.columns)
   if differs { "{expected}; its cell is {shown}" } else { expected }
 }
