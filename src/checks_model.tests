@@ -212,3 +212,41 @@ test "checks only add to a run, and add what the model does" (rules: Rules, samp
     expect checked.stdout == rows.join("\n") + "\n"
   })
 }
+
+// Each failure's finding ends with its check, and the rest may quote what's written.
+fn without_wording(report: Str) -> List<Text> {
+  report.lines().map(line => {
+    if line.ends_with(")") { "{line.cut('(').0}{line.last_bytes(9)}" } else { "{line}" }
+  })
+}
+
+test "checks take a no_value code for a blank" (rules: Rules, samples: Samples, codes: Codes)
+    with scenarios {
+  // The deck gets no codes, since a blank rating would have a finding of its own.
+  var coded_table = "{layout_table.lines()[0]},no_value\n", input = "", blanked = ""
+  for at, field in Field.all {
+    coded_table += "{layout_table.lines()[at + 1]},{if field is :deck { "" } else { codes.text }}\n"
+  }
+
+  for sample in samples {
+    for field in Field.all {
+      value = sample.value(field)
+      input += value.written
+      blanked += if field is not :deck and codes.has(value) { "    " } else { value.written }
+    }
+
+    ending = if sample.is_malformed { " \n" } else { "\n" }
+    input += ending
+    blanked += ending
+  }
+
+  scenarios.run(main.main, autostart: false, () => {
+    write_file("plain", layout_table)
+    write_file("coded", coded_table)
+    write_file("checks", "field,test,value,when\n" + rules.map(rule => rule.row()).join(""))
+    coded = run_command("--layout coded --checks checks", input: input)
+    plain = run_command("--layout plain --checks checks", input: blanked)
+    expect coded.stdout == plain.stdout
+    expect without_wording(coded.stderr) == without_wording(plain.stderr)
+  })
+}

@@ -45,6 +45,14 @@ table Mark  | text: Str {
   stray     | "n"
 }
 
+// A field's `no_value`. Each has codes that suit other fields, and the last has near misses.
+table Codes | text: Str {
+  empty     | ""
+  usual     | "007;2;19;N;12.30"
+  odd       | " Ñ01 ; M;91;9;n;0.00"
+  near      | "7;0;02;1230;12.3;75;0.05"
+}
+
 type Damage = intact | padded | shortened | lengthened | emptied
 
 type MarkCount = Int where 0 <= it <= 3
@@ -127,6 +135,19 @@ fn parts_of(sample: Sample) -> List<Part> {
   parts
 }
 
+// A code empties its cell, and takes away any finding but those of the four ratings.
+fn coded_parts(sample: Sample, codes: [Codes]) -> List<Part> {
+  var parts = parts_of(sample)
+  for at, (item, _, _, _) in fields {
+    if codes[at].text.split(';').any(one => one != "" and one.trim() == parts[at].cell) {
+      parts[at].cell = ""
+      if item is not "58" | "59" | "60" | "62" { parts[at].advice = none }
+    }
+  }
+
+  parts
+}
+
 // The record starts with the field at `first` and wraps round, while the table keeps its own order.
 fn record_order(first: Int) -> List<Int> { List.filled_by(9, at => (first + at) % 9) }
 
@@ -140,11 +161,12 @@ fn first_columns(first: Int) -> List<Int> {
   starts
 }
 
-fn table_text(first: Int) -> Text {
-  var text = "item,heading,start,end,decimals\n"
+fn table_text(first: Int, codes: [Codes; 9]? = none) -> Text {
+  var text = "item,heading,start,end,decimals" + if codes is none { "\n" } else { ",no_value\n" }
   for at, start in first_columns(first) {
     (item, heading, width, decimals) = fields[at]
-    text += "{item},{heading},{start},{start + width - 1},{decimals}\n"
+    text += "{item},{heading},{start},{start + width - 1},{decimals}"
+    text += if codes is some(given) { ",{given[at].text}\n" } else { "\n" }
   }
 
   text
@@ -183,7 +205,7 @@ fn file_bytes(samples: [Sample], first: Int) -> List<u8> {
   bytes
 }
 
-fn model(samples: [Sample], first: Int) -> CommandResult {
+fn model(samples: [Sample], first: Int, codes: [Codes]) -> CommandResult {
   var stdout = "line,{fields.map(field => field.1).join(",")},suspect_fields\n", stderr = ""
   var converted = 0, suspect = 0
   for index, sample in samples {
@@ -195,7 +217,7 @@ fn model(samples: [Sample], first: Int) -> CommandResult {
       continue
     }
 
-    parts = parts_of(sample)
+    parts = coded_parts(sample, codes)
     var suspects = List<Text>()
     for at, start in first_columns(first) {
       advice = parts[at].advice else continue
@@ -239,7 +261,17 @@ type First = Int where 0 <= it < 9
 test "the CSV and the report match the model" (samples: Samples, first: First) with scenarios {
   scenarios.run(main.main, autostart: false, () => {
     write_file("table", table_text(first))
-    expect run_command("--layout table", input: file_bytes(samples, first)) == model(samples, first)
+    expect run_command("--layout table", input: file_bytes(samples, first))
+      == model(samples, first, [Codes.empty; 9])
+  })
+}
+
+test "so they do for a table with codes" (samples: Samples, first: First, codes: [Codes; 9])
+    with scenarios {
+  scenarios.run(main.main, autostart: false, () => {
+    write_file("table", table_text(first, codes))
+    expect run_command("--layout table", input: file_bytes(samples, first))
+      == model(samples, first, codes)
   })
 }
 
