@@ -150,6 +150,15 @@ fn Layout.add(edit self, row: Row) {
     @fields.last() is some(added) and @fields == old @fields + [added] and describes(row, added)
   }
 
+  // It has just the row's codes.
+  claim if succeeds and @fields.last() is some(added) {
+    if row.no_value == "" {
+      added.no_value.size == 0
+    } else {
+      added.no_value == read_codes(row.no_value)
+    }
+  }
+
   heading = row.heading
   if heading.is_empty() { fail Invalid { message: "the heading is blank" } }
   if heading.has_controls() or row.item.has_controls() {
@@ -199,6 +208,12 @@ fn Row.field_kind(self) -> Kind {
 // Reads codes with `;` between them, for a layout or for a check.
 pub fn read_codes(text: Str) -> Set<Text> {
   claim if succeeds { not result.has("") }
+  claim fails == any written in text.split(';').remaining() { written.trim() == "" }
+  claim every code: Text {
+    if succeeds {
+      result.has(code) == any written in text.split(';').remaining() { written.trim() == code }
+    }
+  }
 
   var codes = Set<Text>()
   for written in text.split(';') {

@@ -56,24 +56,6 @@ pub spec fn converts(written: Str, kind: Kind, cell: Cell) -> Bool {
     and (kind is not :text or cell.problem is none)
 }
 
-// The cell that a field would have if the layout had no codes.
-spec fn plain_cell(line: Line, layout: Layout, field: Field) -> Cell {
-  read_cell(line.at(field.columns), field.kind, structure_of(line, layout))
-}
-
-// True if that cell is one of the field's own codes. One that was left out matches none.
-pub spec fn holds_code(line: Line, layout: Layout, field: Field) -> Bool {
-  plain = plain_cell(line, layout, field)
-  field.no_value.has(plain.text) and not plain.is_left_out()
-}
-
-// True for the four ratings that have to fit the type, whatever their codes, and for the channel's
-// unless it holds one.
-pub spec fn is_checked_rating(line: Line, layout: Layout, field: Field) -> Bool {
-  field.item is "58" | "59" | "60" | "62"
-    or (field.item == "61" and not holds_code(line, layout, field))
-}
-
 // The characters in an item's columns. There are none if the layout lacks the item.
 pub spec fn code_in(line: Line, columns: Columns?) -> [Int] {
   if columns is some(known) { line.written_in(known) } else { [] }
@@ -104,37 +86,89 @@ pub fn read_cells(line: Line, layout: Layout, lengths: [Column]) -> List<Cell>? 
   claim (result is not none) == lengths.any(length => length == line.length)
   claim if result is some(cells) { are_cells_of(cells, layout) }
 
-  // A code empties just the cell that equals it. That's no fault, unless it's one of the four
-  // ratings.
+  // Each field goes by its own codes, and by no other's.
+  claim if result is some(cells) {
+    read_plain_cells(line, layout, lengths) is some(plain)
+      and every at, field in layout.fields { follows_codes(field, plain[at], cells[at]) }
+  }
+
+  // The harm would be a code, in any field, that hides a mismatch or makes one up.
   claim if result is some(cells) {
     every at, field in layout.fields {
-      plain = plain_cell(line, layout, field)
-      if holds_code(line, layout, field) {
-        kept = if field.item is "58" | "59" | "60" | "62" { plain.problem } else { none }
-        cells[at].text == "" and cells[at].problem == kept
-      } else {
-        cells[at] == plain
+      if field.item is "58" | "59" | "60" | "62"
+          or (field.item == "61" and not field.no_value.has(code_at(line, field.columns))) {
+        (cells[at].problem is not none) == is_mismatch(line, layout, field)
       }
     }
   }
 
-  // Before that, each cell comes from the characters in its field's own columns.
-  claim if result is not none {
-    every field in layout.fields {
+  var cells = try read_plain_cells(line, layout, lengths)
+  spec uncoded = cells
+  if layout.has_codes {
+    for at, field in layout.fields {
+      invariant cells.size == uncoded.size
+      invariant every done in 0..at {
+        follows_codes(layout.fields[done], uncoded[done], cells[done])
+      }
+
+      invariant every left in at..cells.size { cells[left] == uncoded[left] }
+
+      cells[at].apply_codes(field)
+    }
+  }
+
+  cells
+}
+
+// True if `cell` is right for a field that would have `plain` without its codes. A code empties
+// just a cell that equals it, and only the four ratings then keep their problem.
+spec fn follows_codes(field: Field, plain: Cell, cell: Cell) -> Bool {
+  if plain.is_left_out() or not field.no_value.has(plain.text) { return cell == plain }
+  kept = if field.item is "58" | "59" | "60" | "62" { plain.problem } else { none }
+  cell.text == "" and cell.problem == kept
+}
+
+// No code is empty, so none matches a cell that was left out.
+fn Cell.apply_codes(edit self, field: Field) {
+  proved require suits_its_item(field), not field.no_value.has("")
+  proved require if @is_left_out() { @text == "" }
+  claim follows_codes(field, old self, self)
+
+  if not field.no_value.has(@text) { return }
+  @text = ""
+
+  // A rating that doesn't fit its structure's type has to be reported, whatever the table says.
+  depends_on_type = field.kind is :rating(component) and component is not :channel
+  if not depends_on_type { @problem = none }
+}
+
+// The cells that the line would have if the layout had no codes for no value.
+fn read_plain_cells(line: Line, layout: Layout, lengths: [Column]) -> List<Cell>? {
+  claim (result is not none) == lengths.any(length => length == line.length)
+  claim if result is some(cells) {
+    cells.size == layout.fields.size and every at, field in layout.fields {
+      cells[at] == read_cell(line.at(field.columns), field.kind, structure_of(line, layout))
+    }
+  }
+
+  claim if result is some(cells) { are_cells_of(cells, layout) }
+
+  // Each cell comes from the characters in its field's own columns.
+  claim if result is some(cells) {
+    every at, field in layout.fields {
       any written: Text {
         utf8_chars(written) == line.written_in(field.columns)
-          and converts(written, field.kind, plain_cell(line, layout, field))
+          and converts(written, field.kind, cells[at])
       }
     }
   }
 
-  // A type passes only if it's 00 to 22 or one of its codes, so ratings can't go unchecked for want
-  // of one unless the user's table allows it.
+  // A type passes only if it's 00 to 22, so only a code can let ratings go unchecked for want of
+  // one.
   claim if result is some(cells) {
     every at, field in layout.fields {
       if field.item is "43" | "43B" and cells[at].problem is not some(:control_character) {
-        (cells[at].problem is none)
-          == (is_listed(code_in(line, layout.design)) or holds_code(line, layout, field))
+        (cells[at].problem is none) == is_listed(code_in(line, layout.design))
       }
     }
   }
@@ -142,7 +176,7 @@ pub fn read_cells(line: Line, layout: Layout, lengths: [Column]) -> List<Cell>? 
   // A rating is suspect exactly when the characters in the line make it a mismatch.
   claim if result is some(cells) {
     every at, field in layout.fields {
-      if is_checked_rating(line, layout, field) {
+      if field.item is "58" | "59" | "60" | "61" | "62" {
         (cells[at].problem is not none) == is_mismatch(line, layout, field)
       }
     }
@@ -150,27 +184,11 @@ pub fn read_cells(line: Line, layout: Layout, lengths: [Column]) -> List<Cell>? 
 
   if not lengths.any(length => length == line.length) { return none }
   structure = structure_of(line, layout)
-  var cells = layout.fields.map(field => {
+  layout.fields.map(field => {
     written = line.at(field.columns)
     proof fits_unless_mismatch(line, layout, field, written, structure)
     read_cell(written, field.kind, structure)
   })
-
-  if layout.has_codes {
-    for at, field in layout.fields { cells[at].apply_codes(field) }
-  }
-
-  cells
-}
-
-// No code is empty, so none matches a cell that was left out.
-fn Cell.apply_codes(edit self, field: Field) {
-  if not field.no_value.has(@text) { return }
-  @text = ""
-
-  // A rating that doesn't fit its structure's type has to be reported, whatever the table says.
-  depends_on_type = field.kind is :rating(component) and component is not :channel
-  if not depends_on_type { @problem = none }
 }
 
 spec fn is_structure_in(line: Line, layout: Layout, structure: Structure) -> Bool {
