@@ -24,7 +24,8 @@ last, `suspect_fields`, names the fields that the report mentions, with `;` betw
   One that isn't right-aligned digits is reported, and its cell is left empty.
 - **Identifiers, codes and dates** lose only the blanks around them. In a spreadsheet, import them
   as text, or it will drop their leading zeros itself, and run a cell that starts with `=`.
-- **A blank** is an empty cell.
+- **A blank** is an empty cell. So is a [code that means no value](#codes-that-mean-no-value), if your
+  table lists it.
 
 ## What's reported
 | Structure type (item 43B) | Deck, superstructure, substructure (58, 59, 60) | Culvert (62) |
@@ -50,7 +51,8 @@ without a copy of the guide or a real file at hand, so compare `out/nbi --print-
 guide before you rely on it. Left out are:
 - Columns 390 to 428, which are for FHWA's own use, and any after 432.
 - What codes mean. That goes for special values too: a clearance of 9999, which means no
-  restriction, is written as 99.99, and would skew an average.
+  restriction, is written as 99.99, and would skew an average unless you
+  [empty it](#codes-that-mean-no-value).
 - Decimal degrees, which wouldn't be exact. Latitude and longitude each get three columns.
 - Built-in checks on other items' codes and ranges, and the later SNBI and comma-delimited formats.
 
@@ -66,6 +68,7 @@ Your table replaces the built-in one. It's a CSV with a row for each field, and 
 | `start`, `end` | Its first and last columns, counted from 1. |
 | `decimals` | Its implied decimal places, if any. |
 | `kind` | Optional: `text` or `number`. Without it, a field is text unless it has 1 or more decimals. |
+| `no_value` | Optional: codes that come out as an empty cell, with `;` between. |
 
 A line may end at your table's last column, or at column 432 if that's later, unless you give
 `--record-length`. A file with lines of both lengths has a malformed one among its rows, so the
@@ -77,6 +80,34 @@ If the table lacks the type (43 or 43B) or one of the four ratings (58, 59, 60 a
 has a note that says so. If it lists any of the four, the run then exits with 1, whatever the input
 holds. A table that lists none of them is one for converting, and can still exit with 0. Item 61
 doesn't count either way. To convert a rating without the check, leave its `item` empty.
+
+## Codes that mean no value
+The built-in table has no codes. In a table of your own, these rows empty a clearance of 9999 and a
+year of reconstruction of 0000:
+
+    item,heading,start,end,decimals,no_value
+    10,route_vertical_clearance_m,106,109,2,99.99
+    106,year_reconstructed,362,365,,0000
+
+To keep all the built-in fields, add the column to a copy of that table. Every row needs its comma.
+This does so, with codes for the clearances in items 10 and 53, and for the year:
+
+    out/nbi --print-layout | sed -E 's/$/,/; 1s/$/no_value/
+      /^(10|53),/s/$/99.99/; /^106,/s/$/0000/' > mine.csv
+    out/nbi --layout mine.csv examples/bridges.txt
+
+A code has to be exactly the cell that the CSV would otherwise show, in the same case. So write
+`99.99` and not `9999`, and `0` doesn't match the text `0000`. Blanks around a code don't count. A
+bad number matches no code, and fields that overlap each go by their own. A table with an empty
+code, as in `99.99;`, is refused with exit 2 and no CSV, and the message names its line.
+
+A field that holds one of its codes earns no finding, and no place in `suspect_fields`. Your checks
+take it for a blank, so it fails `required`, and a comparison skips it.
+
+**A code can't hide a mismatch.** Items 58, 59, 60 and 62 are still judged by what's written in
+them, in the type and in item 5A. So with the code `N` for the deck, every such cell is empty, but a
+bridge whose deck is N is still reported. A code in the type or the channel's rating does take away
+that field's own finding.
 
 ## Your own checks
     out/nbi --checks examples/checks.csv examples/bridges.txt
@@ -126,12 +157,17 @@ that's about 130 MB.
 **Proved, for any line and any table that's accepted:**
 - A field is the characters in its own columns, even after an accented letter. In a line that isn't
   UTF-8, each byte is one column, and its character depends on that byte alone.
+- A field's `no_value` codes are just those in its row. A cell that equals one is emptied, and has no
+  fault unless it's a mismatch in item 58, 59, 60 or 62. Every other field's cell, including a bad
+  number's, is as it would be without codes. The next three points are about cells before that
+  emptying.
 - A rating is a mismatch exactly when the characters in its column, the type's and item 5A's break the
   rules above. Only 19 is a culvert, and only 2 or A to Z excuses a blank. A type that isn't 00 to
   22 is suspect. Items 58 to 62 are checked wherever the table puts them.
 - A measurement keeps its exact value, with the point where its field's decimals put it. One that
   isn't right-aligned digits is left empty, and is suspect unless it's blank.
 - Text without control characters loses only the blanks around it, and a blank stays empty.
+- No code, in any field, hides a mismatch in item 58, 59, 60 or 62, or makes one up.
 - Each field that those rules make suspect gets one finding. So does each failed check, after those
   and in the table's order, ending with its number. A row has no other findings. Each opens with the
   record's line and structure number, and the field's heading, item and columns. `suspect_fields`
@@ -168,8 +204,9 @@ are only tested:
   the line about mixed lengths, and the wording of the checks' lines and the summary.
 - Exiting with the code that the run gave, or with 2 when input can't be read or output is lost.
 
-One test compares the whole CSV and report with a model's, on generated tables and files. Another
-does so for what generated checks add. Two convert 750,000 lines, one of them with a dozen checks,
-and each takes a few seconds.
+One test compares the whole CSV and report with a model's, on generated tables and files, and
+another adds generated codes. A third does so for what generated checks add, and a fourth tests that
+they take a code for a blank. Three convert 750,000 lines, one with a dozen checks and one with
+codes, and each takes a few seconds.
 
 **Checked at run time:** that the built-in table can be read. A test reads it too.
