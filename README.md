@@ -154,54 +154,67 @@ A `unique` check keeps the cells that it has seen in memory. For 750,000 records
 that's about 130 MB.
 
 ## What's proved, and what's only tested
-**Proved, for any line and any table that's accepted:**
+These are proved for any line, and any table that's accepted. The list after them says where the
+proofs stop.
+
+**Cells**
 - A field is the characters in its own columns, even after an accented letter. In a line that isn't
   UTF-8, each byte is one column, and its character depends on that byte alone.
-- A field's `no_value` codes are just those in its row. A cell that equals one is emptied, and has no
-  fault unless it's a mismatch in item 58, 59, 60 or 62. Every other field's cell, including a bad
-  number's, is as it would be without codes. The next three points are about cells before that
-  emptying.
-- A rating is a mismatch exactly when the characters in its column, the type's and item 5A's break the
-  rules above. Only 19 is a culvert, and only 2 or A to Z excuses a blank. A type that isn't 00 to
-  22 is suspect. Items 58 to 62 are checked wherever the table puts them.
 - A measurement keeps its exact value, with the point where its field's decimals put it. One that
   isn't right-aligned digits is left empty, and is suspect unless it's blank.
 - Text without control characters loses only the blanks around it, and a blank stays empty.
-- No code, in any field, hides a mismatch in item 58, 59, 60 or 62, or makes one up.
-- Each field that those rules make suspect gets one finding. So does each failed check, after those
-  and in the table's order, ending with its number. A row has no other findings. Each opens with the
-  record's line and structure number, and the field's heading, item and columns. `suspect_fields`
-  names the same fields, once each and in the layout's order.
-- Checks change no field's cell, and take away no row or finding. They never see a malformed line.
-- Each check fails, passes or skips each converted record by the rules above, and counts it once,
-  under that verdict. A comparison uses the exact values, and skips a blank.
-- `unique` fails a record exactly when it remembers the same cells, and gives the line that it
-  remembers. It remembers each record that passes, and forgets none. That it starts with nothing,
-  and is handed its memory from one line to the next, is only tested.
-- A line isn't read until the byte-order marks before it have been skipped, however many. Skipping a
-  mark takes nothing else with it.
-- A line of an accepted length gets a row, with its line number and each cell under its own heading.
-  Any other line is reported as malformed. Working that out can't crash, and uses no other line,
-  except through what `unique` remembers.
-- A conversion that finishes has used the layout and the checks that you chose, has read to the end
-  of the input, has passed each line's row and findings to be written, and has counted them
-  correctly. It gives 0 if there were no findings or malformed lines, all the lines had one length,
-  and the layout lists either the type and all four ratings, or none of the four. Otherwise it
-  gives 1.
+- The one exception is a cell that equals a `no_value` code in its field's own row. It's emptied, and
+  only a mismatch in item 58, 59, 60 or 62, or one of your checks, can then make it suspect. A code
+  changes no other cell, and never matches a bad number.
 
-**Where the proofs stop.** Apart from the marks, they start from a line's bytes and from a table's
-row once it's been read as CSV, and end where a row or a finding is passed to be written. So these
-are only tested:
+**Ratings**
+- A rating is a mismatch exactly when it breaks the [rules above](#whats-reported), wherever your
+  table puts it. Only type 19 is a culvert, and only 2 or A to Z in item 5A excuses a blank.
+- If the type is missing or isn't two digits, any rating of 0 to 9 or N passes. A type that isn't 00
+  to 22 is itself suspect, unless it's one of its `no_value` codes.
+- No code, in any field, hides a mismatch in item 58, 59, 60 or 62, or makes one up.
+
+**Your checks**
+- Each check fails, passes or skips each converted record by the [rules above](#your-own-checks),
+  and counts it once, under that verdict. A comparison uses the exact values, and skips a blank.
+- Checks change no field's cell, and take away no row or finding.
+- `unique` fails a record exactly when it remembers one with the same cells. It remembers each
+  record that passes, with its line, and forgets none.
+
+**Rows and findings**
+- A line of an accepted length gets a row, with its line number and each cell under its own heading.
+  Any other line is reported as malformed, and no check sees it. If your table accepts two lengths, a
+  damaged line that has either one counts as a record, for the checks too.
+- No line affects another's row or findings, except through what `unique` remembers.
+- Once a line's bytes have been read as characters, working out its row and findings can't crash.
+- A row has one finding for each suspect cell, then one for each failed check in the table's order,
+  and no others. Each opens with the record's line and structure number, and the field's heading,
+  item and columns. A check's ends with its number.
+- `suspect_fields` names the same fields, once each and in the layout's order.
+
+**A run that finishes**
+- It has used the layout and the checks that you chose, and has read its input to the end. It has
+  counted the lines correctly, and passed on every row and finding to be written.
+- It gives 0 if there were no findings or malformed lines, all the lines had one length, and the
+  layout lists either the type and all four ratings, or none of the four. Otherwise it gives 1.
+
+**Where the proofs stop.** They start from a line's bytes and from one row of a table, and end where
+a row or a finding is passed on to be written. So these are only tested:
 - The built-in table. Each row's item, heading, columns, kind and decimals are tested against a
   sample record. That was written without the guide too, so it catches a later slip, and not a wrong
   memory.
-- Reading the options and a table's CSV, which tables are refused, and which lengths are accepted.
+- Reading the options, opening the file that you named, and which lengths are accepted.
+- Reading a table's CSV, using every row of it, and which tables are refused.
 - Turning a row of your checks into its fields, test, value and `when`.
-- Splitting the input into lines, and so that a file gives the same results with marks as without.
+- Splitting the input into lines, and dropping the byte-order marks before each. The step that skips
+  marks is proved to take them all and nothing else, but not that every line goes through it.
 - Which character each byte stands for in Windows-1252. All 256 are tested.
-- The CSV's quoting and line endings, and that its heading row is written.
-- How the report quotes a structure number, what a finding says after it names its field, the notes,
-  the line about mixed lengths, and the wording of the checks' lines and the summary.
+- That `unique` starts with nothing, and keeps its memory from one line to the next.
+- The CSV's heading row, quoting and line endings.
+- How a finding quotes the structure number, and what it says after it names the field. That includes
+  the earlier line that it gives for a duplicate.
+- The end of the report: the line about mixed lengths, the notes, the checks' lines and the summary.
+  The counting is proved, but not that these lines are printed or show the right numbers.
 - Exiting with the code that the run gave, or with 2 when input can't be read or output is lost.
 
 One test compares the whole CSV and report with a model's, on generated tables and files, and
