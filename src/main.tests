@@ -247,6 +247,28 @@ test "a slip in the type's item doesn't let a culvert's ratings pass unchecked" 
   })
 }
 
+test "ratings that share a column stop the run before any output" with scenarios {
+  with_tool(() => {
+    ratings = "58,deck,7,7,\n59,sup,7,7,\n60,sub,9,9,\n62,cul,10,10,\n"
+    write_file("table", "{table_header}8,id,1,4,\n43B,type,5,6,\n{ratings}")
+    expect run_command("--layout table", input: "0001027N7N\n") == CommandResult {
+      exit_code: 2,
+      stderr: "nbi: can't use the layout: item 59 shares a column with item 58, on line 5\n",
+    }
+  })
+}
+
+test "item 43B may overlap item 43, and a field of no item may overlap ratings" with scenarios {
+  with_tool(() => {
+    ratings = "58,deck,4,4,\n59,sup,5,5,\n60,sub,6,6,\n62,cul,7,7,\n"
+    write_file("table", "{table_header}43,whole,1,3,\n43B,type,2,3,\n{ratings},ratings,4,7,\n")
+    expect run_command("--layout table", input: "302765N\n") == CommandResult {
+      stdout: "line,whole,type,deck,sup,sub,cul,ratings,suspect_fields\n1,302,02,7,6,5,N,765N,\n",
+      stderr: "1 line read: 1 converted (0 suspect), 0 malformed\n",
+    }
+  })
+}
+
 test "a table with only some of the ratings fails, even on an empty file" with scenarios {
   (rows, input, output, lacking) = each(
     (
