@@ -33,6 +33,9 @@ pub type Layout {
   claim locates(@fields, "8", @structure_number)
   claim locates(@fields, "5A", @record_type)
   claim locates_design(@fields, @design)
+  claim every later, field in @fields {
+    every earlier in 0..later { not clash(@fields[earlier], field) }
+  }
 
 pub spec fn Columns.width(self) -> Int { @end - @start + 1 }
 
@@ -68,6 +71,14 @@ pub spec fn locates_design(fields: [Field], design: Columns?) -> Bool {
       design is some(columns) and columns.width() == 2 and columns.end == field.columns.end
     }
   }
+}
+
+// True if one character of a record would be read as two of the items that its ratings go by.
+pub spec fn clash(one: Field, other: Field) -> Bool {
+  one.item is "5A" | "43" | "43B" | "58" | "59" | "60" | "61" | "62"
+    and other.item is "5A" | "43" | "43B" | "58" | "59" | "60" | "61" | "62"
+    and not (one.item is "43" | "43B" and other.item is "43" | "43B")
+    and max(one.columns.start, other.columns.start) <= min(one.columns.end, other.columns.end)
 }
 
 pub data Invalid { message: Text }

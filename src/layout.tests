@@ -45,6 +45,45 @@ test "a mistake in a row is refused with its line" {
   expect refusal("{header}43,type,1,3,,\n{row}") == "{message}, on line 3"
 }
 
+table Item       | number: Str | width: Int | stands_apart: Bool {
+  record_type    | "5A"        | 1          | true
+  whole_type     | "43"        | 3          | true
+  design         | "43B"       | 2          | true
+  deck           | "58"        | 1          | true
+  superstructure | "59"        | 1          | true
+  substructure   | "60"        | 1          | true
+  channel        | "61"        | 1          | true
+  culvert        | "62"        | 1          | true
+  id             | "8"         | 4          | false
+  material       | "43A"       | 1          | false
+  unnumbered     | ""          | 2          | false
+}
+
+test "any two items, in any columns, are refused just if they share one that they mustn't" {
+  for one in Item.all {
+    for other in Item.all.filter(item => item != one) {
+      for end in 6..=14 {
+        (first, start) = (11 - one.width, end + 1 - other.width)
+        is_shared = List.filled_by(one.width, at => first + at).any(at => start <= at <= end)
+        expected: Text = if one is :whole_type | :design and other is :whole_type | :design {
+          if end == 10 {
+            "accepted"
+          } else {
+            "item 43B has to be the last two columns of item 43, on line 4"
+          }
+        } else if is_shared and one.stands_apart and other.stands_apart {
+          "item {other.number} shares a column with item {one.number}, on line 4"
+        } else {
+          "accepted"
+        }
+
+        rows = "{one.number},a,{first},10,,\n,all,1,20,,\n{other.number},b,{start},{end},,"
+        expect refusal(header + rows) == expected
+      }
+    }
+  }
+}
+
 test "a table that can't be read is refused" {
   (text, message) = each(
     ("", "it lists no fields"),
