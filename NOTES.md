@@ -42,8 +42,7 @@
 - A lower-case n isn't N.
 - A field with a control character, such as a tab, is reported, and its cell is left empty. The
   five bytes that Windows-1252 leaves unassigned (81, 8D, 8F, 90 and 9D) are control characters.
-- A layout's fields may overlap. Its headings must differ, can't contain `;`, and can't be `line` or
-  `suspect_fields`.
+- A layout's headings must differ, can't contain `;`, and can't be `line` or `suspect_fields`.
 - A layout's items match without regard to case or leading zeros, so 043b is 43B.
 - A layout is refused if it lists item 5A, 8, 43, 43B or one of 58 to 62 twice or as a number, or
   gives one of them other than 8 a width that isn't the guide's.

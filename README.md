@@ -70,6 +70,10 @@ Your table replaces the built-in one. It's a CSV with a row for each field, and 
 | `kind` | Optional: `text` or `number`. Without it, a field is text unless it has 1 or more decimals. |
 | `no_value` | Optional: codes that come out as an empty cell, with `;` between. |
 
+Fields may overlap, but no two of items 5A, 43, 43B and 58 to 62 may share a column, except 43 with
+43B. Such a table is refused with exit 2 and no CSV. The message names both items, and the line of
+the later one.
+
 A line may end at your table's last column, or at column 432 if that's later, unless you give
 `--record-length`. A file with lines of both lengths has a malformed one among its rows, so the
 report names the first of each and the run exits with 1. Run it again with `--record-length` to find
@@ -170,6 +174,7 @@ proofs stop.
 **Ratings**
 - A rating is a mismatch exactly when it breaks the [rules above](#whats-reported), wherever your
   table puts it. Only type 19 is a culvert, and only 2 or A to Z in item 5A excuses a blank.
+- No two of items 5A, 43, 43B and 58 to 62 are read from the same column, except 43 and 43B.
 - If the type is missing or isn't two digits, any rating of 0 to 9 or N passes. A type that isn't 00
   to 22 is itself suspect, unless it's one of its `no_value` codes.
 - No code, in any field, hides a mismatch in item 58, 59, 60 or 62, or makes one up.

@@ -126,6 +126,15 @@ fn known_item(item: Str) -> KnownItem? {
   }
 }
 
+table may_overlap(one: Role, other: Role) -> Bool {
+  :structure_number | _                 => true
+  _                 | :structure_number => true
+  :design           | :design           => true
+  _                 | _                 => false
+}
+
+fn Columns.overlaps(self, other: Columns) -> Bool { @start <= other.end and other.start <= @end }
+
 pub fn guide() -> Layout {
   parse(guide_table) catch _ { panic("the built-in table is valid") }
 }
@@ -249,6 +258,14 @@ fn Layout.add_known(edit self, take field: Field, known: KnownItem) {
 
   if known.width is some(width) and columns.end - columns.start + 1 != width {
     fail Invalid { message: "item {item} has to be {width.with_noun("column", "columns")} wide" }
+  }
+
+  for earlier in @fields {
+    if known_item(earlier.item) is some(other)
+        and not may_overlap(known.role, other.role)
+        and columns.overlaps(earlier.columns) {
+      fail Invalid { message: "item {item} shares a column with item {earlier.item}" }
+    }
   }
 
   match known.role {
