@@ -464,3 +464,32 @@ test "printing the layout reads no table of checks" with scenarios {
       == CommandResult { exit_code: 2, stderr: "nbi: \"missing\": no such file or folder\n" }
   })
 }
+
+test "a second table of checks doesn't replace the first" with scenarios {
+  with_tool(() => {
+    write_file("t.csv", "{table_header}8,id,1,4,\n")
+    write_file("a.csv", "field,test,value\nid,unique,\n")
+    write_file("b.csv", "field,test,value\nid,required,\n")
+    expect run_command("--layout t.csv --checks a.csv --checks b.csv", input: "0001\n0001\n")
+      == CommandResult { exit_code: 2, stderr: "nbi: --checks was given twice (see --help)\n" }
+  })
+}
+
+test "an option with a value can't be given twice, even with the same value" with scenarios {
+  (option, value) = each(("--layout", "t.csv"), ("--checks", "c.csv"), ("--record-length", "432"))
+  (first, second) = ("{option}{each(" ", "=")}{value}", "{option}{each(" ", "=")}{value}")
+  between = each("in", "--print-layout")
+  with_tool(() => {
+    write_file("t.csv", "{table_header}8,id,1,4,\n")
+    write_file("c.csv", example_checks)
+    expect run_command("{first} {between}").exit_code == 0
+    expect run_command("{first} {between} {second}")
+      == CommandResult { exit_code: 2, stderr: "nbi: {option} was given twice (see --help)\n" }
+  })
+}
+
+test "--print-layout may be given twice" with scenarios {
+  with_tool(() => {
+    expect run_command("--print-layout --print-layout") == run_command("--print-layout")
+  })
+}
