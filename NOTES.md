@@ -31,6 +31,7 @@
     is as it would be without the code.
 15. A table without codes gives the same CSV, report and exit code as one with no `no_value` column,
     and empties nothing.
+16. A run that converts records uses every table that the command names.
 
 ## Other rules
 - An empty line is malformed. An empty file gives just the headings, and exits with 0 unless its
@@ -58,5 +59,5 @@
 - `12.5` in a text field isn't a number, and fails a comparison.
 - A heading or a code in `when` may contain `=`. The heading is the longest one that fits.
 - `--print-layout` converts nothing and reads no table, so it exits with 0 even beside `--layout` or
-  `--checks`.
+  `--checks`, unless an option with a value is repeated. It may be repeated itself.
 - If the CSV's reader goes away, as with `| head`, the run ends quietly with 141.

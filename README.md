@@ -17,6 +17,9 @@ made-up records in examples/ give this report:
     line 3: malformed, not converted: it has 67 columns, but a record has 432
     4 lines read: 3 converted (1 suspect), 1 malformed
 
+A command that gives `--layout`, `--checks` or `--record-length` more than once is refused, with
+exit 2 and no CSV, even if the values are the same. The message names the option.
+
 ## The CSV
 Each record has a row, suspect or not. The first column, `line`, is its line in the input, and the
 last, `suspect_fields`, names the fields that the report mentions, with `;` between them.

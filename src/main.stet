@@ -33,7 +33,7 @@ Options is cli.Cli {
 type Trouble { message: Text }
 
 fn main() -> u8 {
-  options = cli.read<Options>("nbi") catch e { return cli.report(e) }
+  options = cli.read<Options>("nbi", reject_repeats: true) catch e { return cli.report(e) }
   run(options) catch e {
     message = match e {
       Trouble(trouble) => trouble.message
