@@ -169,7 +169,45 @@ test "a code in a rating or in the type never hides a mismatch" with scenarios {
   }
 }
 
-test "a code in the type or the channel's rating earns no finding" with scenarios {
-  ran = run_coded(rated_fields, "00011{each("99", "XX")}777XN")
+test "a code in the channel's rating, or in a type of two digits, earns no finding" with scenarios {
+  ran = run_coded(rated_fields, "0001199777XN")
   expect ran.exit_code == 0 and ran.stdout == "{rated_headings}1,0001,1,,7,7,7,,,\n"
+}
+
+test "a type that isn't two digits gets the finding that it would without its code" with scenarios {
+  ran = run_coded(rated_fields, "00011XX777XN")
+  expect ran.exit_code == 1 and ran.stdout == "{rated_headings}1,0001,1,,7,7,7,,,type\n"
+  expect ran.stderr == run_coded(rated_fields.replace(";XX", ""), "00011XX777XN").stderr
+}
+
+test "a code in the type doesn't hide impossible ratings, and is a blank to checks" with scenarios {
+  fields = "43B,type,5,6,,XX;99\n58,deck,7,7,,\n59,sup,8,8,,\n60,sub,9,9,,\n62,cul,10,10,,\n"
+  input = "0001XX7777\n0002XX777N\n000399777N\n0004997777\n000519NNN6\n"
+  expect run_coded(fields, input, "type,one_of,02;19,\n") == CommandResult {
+    exit_code: 1,
+    stdout: """
+      line,id,type,deck,sup,sub,cul,suspect_fields
+      1,0001,,7,7,7,7,type
+      2,0002,,7,7,7,N,type
+      3,0003,,7,7,7,N,
+      4,0004,,7,7,7,7,cul
+      5,0005,19,N,N,N,6,
+
+      """,
+    stderr: """
+      line 1, structure "0001": type (item 43B, columns 5-6) is "XX", but a type should be 00 to 22; the ratings can't be checked against it
+      line 2, structure "0002": type (item 43B, columns 5-6) is "XX", but a type should be 00 to 22; the ratings can't be checked against it
+      line 4, structure "0004": cul (item 62, column 10) is "7", but a structure that isn't a culvert should have N
+      check 1: 0 failed, 1 passed, 4 skipped
+      5 lines read: 5 converted (3 suspect), 0 malformed
+
+      """,
+  }
+}
+
+test "in a coded item 43, the type is the last two columns" with scenarios {
+  (written, suspects) =
+    each(("3XX", "type"), ("99 ", "type"), ("  9", "type"), (" 99", ""), ("X99", ""), ("é99", ""))
+  expect run_coded("43,type,5,7,,{written}\n", "0001{written}").stdout
+    == "line,id,type,suspect_fields\n1,0001,,{suspects}\n"
 }
