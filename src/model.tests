@@ -135,13 +135,15 @@ fn parts_of(sample: Sample) -> List<Part> {
   parts
 }
 
-// A code empties its cell, and takes away any finding but those of the four ratings.
+// A code empties its cell, and takes away any finding but those of the four ratings, and of a type
+// that isn't two digits.
 fn coded_parts(sample: Sample, codes: [Codes]) -> List<Part> {
   var parts = parts_of(sample)
   for at, (item, _, _, _) in fields {
     if codes[at].text.split(';').any(one => one != "" and one.trim() == parts[at].cell) {
       parts[at].cell = ""
-      if item is not "58" | "59" | "60" | "62" { parts[at].advice = none }
+      is_bad_type = item == "43B" and sample.design is :unreadable
+      if item is not "58" | "59" | "60" | "62" and not is_bad_type { parts[at].advice = none }
     }
   }
 

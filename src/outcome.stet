@@ -69,6 +69,11 @@ pub fn Outcome.new(
     }
   }
 
+  // Or ratings that no structure could have, whatever the type and the codes are.
+  claim if layout.design is not none and result.messages.size == 0 {
+    record.fits_some_type(line, layout)
+  }
+
   // Another would be a failure that leaves its record with nothing to report.
   claim if result.messages.size == 0 {
     every one in result.verdicts { one is not :failed(_) }

@@ -78,6 +78,22 @@ pub spec fn is_mismatch(line: Line, layout: Layout, field: Field) -> Bool {
   }
 }
 
+// True if the written ratings, taken together, are those of a culvert or of another structure. It
+// doesn't look at the record's type.
+pub spec fn fits_some_type(line: Line, layout: Layout) -> Bool {
+  is_rated_as(line, layout, is_culvert: true) or is_rated_as(line, layout, is_culvert: false)
+}
+
+spec fn is_rated_as(line: Line, layout: Layout, is_culvert: Bool) -> Bool {
+  is_route_under = code_in(line, layout.record_type) is ['2' | 'A'..='Z']
+  every field in layout.fields {
+    mark = line.written_in(field.columns)
+    if field.item is "58" | "59" | "60" | "62" and not (is_route_under and mark is [' ']) {
+      if is_culvert == (field.item == "62") { mark is ['0'..='9'] } else { mark is ['N'] }
+    }
+  }
+}
+
 pub spec fn is_listed(design: [Int]) -> Bool { design is ['0' | '1', '0'..='9'] | ['2', '0'..='2'] }
 
 // Returns a cell for each of the layout's fields, or none if the line is malformed. No length may
