@@ -1,12 +1,7 @@
 # Notes
 
 ## Open questions
-- **Should a `no_value` code hide a rating that doesn't fit?** The ticket says that a code earns no
-  finding, but rule 1 outranks it. So with the code `N` on item 58, a bridge whose deck is N gets an
-  empty cell, and is still reported and named in `suspect_fields`. A culvert's is just emptied.
-- **Should a type that's one of its codes pass in silence?** It does, as the ticket says. If that
-  code isn't two digits, as with `XX`, nothing then says that the ratings had no type to be checked
-  against.
+None.
 
 ## Rules that must always hold
 1. Every rating that doesn't fit its structure's type is reported, with its record and field, and a
@@ -32,6 +27,9 @@
 15. A table without codes gives the same CSV, report and exit code as one with no `no_value` column,
     and empties nothing.
 16. A run that converts records uses every table that the command names.
+17. Under a table that lists the type and all four ratings, a record whose written ratings fit
+    neither a culvert nor any other type is always reported, whatever the codes. A route under a
+    structure may still leave ratings blank.
 
 ## Other rules
 - An empty line is malformed. An empty file gives just the headings, and exits with 0 unless its
@@ -48,8 +46,8 @@
 - A layout is refused if it lists item 5A, 8, 43, 43B or one of 58 to 62 twice or as a number, or
   gives one of them other than 8 a width that isn't the guide's.
 - Ratings are judged by what's written in them, in the type and in item 5A, even where a `no_value`
-  code empties those cells. Only items 58, 59, 60 and 62 keep a finding despite a code, since the
-  channel's rating (61) doesn't depend on the type.
+  code empties those cells. Only items 58, 59, 60 and 62, and a type that isn't two digits, keep a
+  finding despite a code. The channel's rating (61) doesn't, since it doesn't depend on the type.
 - A finding quotes what's written, even if that's a `no_value` code. So does its structure number.
 - A table of either kind may start with one byte-order mark, and any other is part of its cell.
 - A table of either kind may have its columns in any order and any case, and others are ignored.

@@ -108,13 +108,17 @@ A code has to be exactly the cell that the CSV would otherwise show, in the same
 bad number matches no code, and fields that overlap each go by their own. A table with an empty
 code, as in `99.99;`, is refused with exit 2 and no CSV, and the message names its line.
 
-A field that holds one of its codes earns no finding, and no place in `suspect_fields`. Your checks
-take it for a blank, so it fails `required`, and a comparison skips it.
+A field that holds one of its codes earns no finding, and no place in `suspect_fields`, except as
+below. Your checks always take it for a blank, so it fails `required`, and a comparison skips it.
 
 **A code can't hide a mismatch.** Items 58, 59, 60 and 62 are still judged by what's written in
 them, in the type and in item 5A. So with the code `N` for the deck, every such cell is empty, but a
-bridge whose deck is N is still reported. A code in the type or the channel's rating does take away
-that field's own finding.
+bridge whose deck is N is still reported. A code in the channel's rating does take away its finding.
+
+**Nor can it hide a type that isn't two digits,** since the ratings can't be checked against one.
+With the code `XX`, that cell is empty, but keeps its finding and its place in `suspect_fields`. A
+coded type of two digits, such as 99, has no finding, and the ratings are checked against it. In item
+43, the type is the last two columns.
 
 ## Your own checks
     out/nbi --checks examples/checks.csv examples/bridges.txt
@@ -171,16 +175,18 @@ proofs stop.
   isn't right-aligned digits is left empty, and is suspect unless it's blank.
 - Text without control characters loses only the blanks around it, and a blank stays empty.
 - The one exception is a cell that equals a `no_value` code in its field's own row. It's emptied, and
-  only a mismatch in item 58, 59, 60 or 62, or one of your checks, can then make it suspect. A code
-  changes no other cell, and never matches a bad number.
+  only a mismatch in item 58, 59, 60 or 62, a type that isn't two digits, or one of your checks can
+  then make it suspect. A code changes no other cell, and never matches a bad number.
 
 **Ratings**
 - A rating is a mismatch exactly when it breaks the [rules above](#whats-reported), wherever your
   table puts it. Only type 19 is a culvert, and only 2 or A to Z in item 5A excuses a blank.
 - No two of items 5A, 43, 43B and 58 to 62 are read from the same column, except 43 and 43B.
 - If the type is missing or isn't two digits, any rating of 0 to 9 or N passes. A type that isn't 00
-  to 22 is itself suspect, unless it's one of its `no_value` codes.
+  to 22 is itself suspect, unless it's two digits and its field holds a `no_value` code.
 - No code, in any field, hides a mismatch in item 58, 59, 60 or 62, or makes one up.
+- If your table lists the type, a record whose ratings fit neither a culvert nor any other structure
+  has a finding, whatever its type and your codes are. A route under a structure may leave them blank.
 
 **Your checks**
 - Each check fails, passes or skips each converted record by the [rules above](#your-own-checks),

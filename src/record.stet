@@ -94,7 +94,14 @@ spec fn is_rated_as(line: Line, layout: Layout, is_culvert: Bool) -> Bool {
   }
 }
 
+spec fn is_two_digits(design: [Int]) -> Bool { design is ['0'..='9', '0'..='9'] }
 pub spec fn is_listed(design: [Int]) -> Bool { design is ['0' | '1', '0'..='9'] | ['2', '0'..='2'] }
+
+// True if this is the right problem for a type, before its codes are applied.
+spec fn judges_design(design: [Int], problem: Problem?) -> Bool {
+  if not is_two_digits(design) { return problem is some(:unreadable_design) }
+  if is_listed(design) { problem is none } else { problem is some(:unlisted_design) }
+}
 
 // Returns a cell for each of the layout's fields, or none if the line is malformed. No length may
 // be less than the layout's last column.
@@ -118,6 +125,13 @@ pub fn read_cells(line: Line, layout: Layout, lengths: [Column]) -> List<Cell>? 
     }
   }
 
+  // Ratings can't be checked against a type that isn't two digits, so no code excuses one.
+  claim if result is some(cells) and not is_two_digits(code_in(line, layout.design)) {
+    every at, field in layout.fields {
+      if field.item is "43" | "43B" { cells[at].problem is not none }
+    }
+  }
+
   var cells = try read_plain_cells(line, layout, lengths)
   spec uncoded = cells
   if layout.has_codes {
@@ -137,11 +151,11 @@ pub fn read_cells(line: Line, layout: Layout, lengths: [Column]) -> List<Cell>? 
 }
 
 // True if `cell` is right for a field that would have `plain` without its codes. A code empties
-// just a cell that equals it, and only the four ratings then keep their problem.
+// just a cell that equals it. Only the four ratings and an unreadable type then keep their problem.
 spec fn follows_codes(field: Field, plain: Cell, cell: Cell) -> Bool {
   if plain.is_left_out() or not field.no_value.has(plain.text) { return cell == plain }
-  kept = if field.item is "58" | "59" | "60" | "62" { plain.problem } else { none }
-  cell.text == "" and cell.problem == kept
+  is_kept = field.item is "58" | "59" | "60" | "62" or plain.problem is some(:unreadable_design)
+  cell.text == "" and cell.problem == if is_kept { plain.problem } else { none }
 }
 
 // No code is empty, so none matches a cell that was left out.
@@ -153,9 +167,10 @@ fn Cell.apply_codes(edit self, field: Field) {
   if not field.no_value.has(@text) { return }
   @text = ""
 
-  // A rating that doesn't fit its structure's type has to be reported, whatever the table says.
+  // A rating that doesn't fit its structure's type has to be reported, whatever the table says. So
+  // does a type that the ratings can't be checked against.
   depends_on_type = field.kind is :rating(component) and component is not :channel
-  if not depends_on_type { @problem = none }
+  if not depends_on_type and @problem is not some(:unreadable_design) { @problem = none }
 }
 
 // The cells that the line would have if the layout had no codes for no value.
@@ -179,12 +194,11 @@ fn read_plain_cells(line: Line, layout: Layout, lengths: [Column]) -> List<Cell>
     }
   }
 
-  // A type passes only if it's 00 to 22, so only a code can let ratings go unchecked for want of
-  // one.
+  // A type passes only if it's 00 to 22, and is unreadable only if it isn't two digits.
   claim if result is some(cells) {
     every at, field in layout.fields {
       if field.item is "43" | "43B" and cells[at].problem is not some(:control_character) {
-        (cells[at].problem is none) == is_listed(code_in(line, layout.design))
+        judges_design(code_in(line, layout.design), cells[at].problem)
       }
     }
   }
@@ -244,7 +258,7 @@ fn read_cell(field: Str, kind: Kind, structure: Structure) -> Cell {
   }
 
   claim if kind is :design and result.problem is not some(:control_character) {
-    (result.problem is none) == is_listed(utf8_chars(field).last_items(2))
+    judges_design(utf8_chars(field).last_items(2), result.problem)
   }
 
   text = unpadded(field)
@@ -266,7 +280,7 @@ fn read_number(field: Str, places: Places) -> Cell {
 
 // The field is item 43B, or item 43, which ends with it.
 fn design_problem(field: Str) -> Problem? {
-  claim (result is none) == is_listed(utf8_chars(field).last_items(2))
+  claim judges_design(utf8_chars(field).last_items(2), result)
 
   code = field.last_bytes(2)
   proof last_character(field)
