@@ -493,3 +493,29 @@ test "--print-layout may be given twice" with scenarios {
     expect run_command("--print-layout --print-layout") == run_command("--print-layout")
   })
 }
+
+const numbered_table = "{table_header}48,48,1,3,1\n49,49,4,6,1\n"
+
+test "a limit that's also a heading stops the run before any output" with scenarios {
+  with_tool(() => {
+    write_file("t.csv", numbered_table)
+    write_file("c.csv", "field,test,value\n48,required,\n48,at_most,49\n")
+    expect run_command("--layout t.csv --checks c.csv", input: "300100\n") == CommandResult {
+      exit_code: 2,
+      stderr: """
+        nbi: can't use the checks: "49" is both a number and a heading of the layout (rename the heading, or write 49.0 for the number), on line 3
+
+        """,
+    }
+  })
+}
+
+test "a heading that's a number works everywhere else" with scenarios {
+  with_tool(() => {
+    write_file("t.csv", numbered_table)
+    write_file("c.csv", "field,test,value\n48,at_most,49.0\n48,unique,49\n49,at_least,6\n")
+    ran = run_command("--layout t.csv --checks c.csv", input: "300100\n600900\n300900\n")
+    expect ran.exit_code == 1 and ran.stderr.contains("check 1: 1 failed, 2 passed, 0 skipped")
+    expect ran.stdout == "line,48,49,suspect_fields\n1,30.0,10.0,\n2,60.0,90.0,48\n3,30.0,90.0,\n"
+  })
+}
