@@ -90,7 +90,21 @@ fn read_check(row: Row, layout: Layout) -> Check {
   }
 }
 
+spec fn is_heading(text: Str, layout: Layout) -> Bool {
+  any field in layout.fields { field.heading == text }
+}
+
 fn read_test(row: Row, layout: Layout) -> Test {
+  // The harm would be a comparison with something other than what the user meant. So its bound is
+  // the field if the value is a heading, and is the number if the value is a number.
+  claim if succeeds and result is :compare(_, bound) and is_heading(row.value.trim(), layout) {
+    bound is :field(other) and layout.fields[other].heading == row.value.trim()
+  }
+
+  claim if succeeds and result is :compare(_, bound) and Number.read(row.value) is some(number) {
+    bound == :number(number)
+  }
+
   match row.test {
     "required" if row.value.is_empty() => :required
     "required" => fail Invalid { message: "required takes no value" }
