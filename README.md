@@ -138,12 +138,15 @@ each cell as the CSV shows it, so the code `02` isn't `2`, and it never sees a m
 |-|-|-|
 | `required` | nothing | the field is blank |
 | `one_of` | codes, with `;` between | the field is none of them |
-| `at_least`, `at_most` | a number, or else a heading | the field is less, or more, than that |
+| `at_least`, `at_most` | a number or a heading | the field is less, or more, than that |
 | `unique` | nothing, or further headings, with `;` between | an earlier record that this check didn't skip has the same cells in the field and all of those |
 
 A number is digits, perhaps with a point and more digits, and comparisons are exact. A text field
 that's all digits, such as a year, is a whole number. Other text on either side fails the
 comparison. In the further headings of `unique`, a blank equals only a blank.
+
+A comparison is refused if its `value` is both a number and exactly a heading, such as `49` where
+items are the headings. Rename the heading, or write `49.0` for the number.
 
 The column `when` is optional. It's empty, or has a heading, `=` and codes, like `record_type=1;2`.
 Blanks around headings and codes don't count. Before any test, a check skips a record if:
@@ -191,6 +194,8 @@ proofs stop.
 **Your checks**
 - Each check fails, passes or skips each converted record by the [rules above](#your-own-checks),
   and counts it once, under that verdict. A comparison uses the exact values, and skips a blank.
+- In a comparison that's accepted, a `value` that's a heading means that field, and one that's a
+  number means that number. So none is both.
 - Checks change no field's cell, and take away no row or finding.
 - `unique` fails a record exactly when it remembers one with the same cells. It remembers each
   record that passes, with its line, and forgets none.
@@ -219,7 +224,7 @@ a row or a finding is passed on to be written. So these are only tested:
   memory.
 - Reading the options, opening the file that you named, and which lengths are accepted.
 - Reading a table's CSV, using every row of it, and which tables are refused.
-- Turning a row of your checks into its fields, test, value and `when`.
+- Turning a row of your checks into its fields, test, codes and `when`.
 - Splitting the input into lines, and dropping the byte-order marks before each. The step that skips
   marks is proved to take them all and nothing else, but not that every line goes through it.
 - Which character each byte stands for in Windows-1252. All 256 are tested.

@@ -118,11 +118,24 @@ fn read_test(row: Row, layout: Layout) -> Test {
 }
 
 fn read_bound(text: Str, layout: Layout) -> Bound {
-  if Number.read(text) is some(number) { return :number(number) }
-  field = find_heading(text, layout)
-    else fail Invalid { message: "\"{text}\" is neither a number nor a heading of the layout" }
+  match (Number.read(text), find_heading(text, layout)) {
+    (some(number), none) => :number(number)
+    (none, some(field)) => :field(field)
+    (none, none) => {
+      fail Invalid { message: "\"{text}\" is neither a number nor a heading of the layout" }
+    }
+    (some(_), some(_)) => {
+      advice = "rename the heading, or write {respelled(text, layout)} for the number"
+      fail Invalid { message: "\"{text}\" is both a number and a heading of the layout ({advice})" }
+    }
+  }
+}
 
-  :field(field)
+// The same number, with enough zeros after its point that it isn't a heading.
+fn respelled(number: Str, layout: Layout) -> Text {
+  var text = if number.has('.') { "{number}0" } else { "{number}.0" }
+  while find_heading(text, layout) is not none { text += "0" }
+  text
 }
 
 // A heading may have an = of its own, so this takes the longest one that the layout has.

@@ -6,8 +6,8 @@ fn small_layout() -> Layout {
   }
 }
 
-fn refusal(text: Str) -> Text {
-  _ = parse(text, small_layout()) catch e { return e.message }
+fn refusal(text: Str, used: Layout = small_layout()) -> Text {
+  _ = parse(text, used) catch e { return e.message }
   "accepted"
 }
 
@@ -56,11 +56,34 @@ test "a mistake in a row is refused with its line" {
   expect refusal("{header}id,required,\n\n{row}") == "{message}, on line 4"
 }
 
-test "a comparison's value is a number, or else a heading" {
+test "a comparison's value is a number or a heading" {
   numbered = layout.parse("item,heading,start,end,decimals\n,a,1,3,\n,12,4,6,\n,1.,7,9,")
-  checks = parse("{header}a,at_least, 12\n12,at_most, 1.", numbered)
-  expect checks[0].test is :compare(:at_least, :number(limit)) and limit.text() == "12"
+  checks = parse("{header}a,at_least, 012\n12,at_most, 1.", numbered)
+  expect checks[0].test is :compare(:at_least, :number(limit)) and limit.text() == "012"
   expect checks[1] == Check { field: 1, test: :compare(:at_most, :field(2)) }
+}
+
+test "a value that's both is refused with its line, and with a way to write the number" {
+  rows = ["49", "07", "4.5", "6", "6.0", "6.00"].map(heading => ",{heading},1,3,\n").join("")
+  numbered = layout.parse("item,heading,start,end,decimals\n{rows}")
+  comparison = each(Comparison.all).name
+  (value, number) = each(("49", "49.0"), ("07", "07.0"), ("4.5", "4.50"), ("6", "6.000"))
+  advice = "rename the heading, or write {number} for the number"
+  expect refusal("{header}49,required,\n49,{comparison}, {value} ", numbered)
+    == "\"{value}\" is both a number and a heading of the layout ({advice}), on line 3"
+  expect parse("{header}49,{comparison},{number}", numbered)[0].test is :compare(_, :number(_))
+}
+
+test "elsewhere, a heading that's a number is just a heading, or just a code" {
+  numbered = layout.parse("item,heading,start,end,decimals\n,48,1,3,\n,49,4,6,")
+  expect parse("{when_header}48,unique,49,\n49,one_of,48,49=48", numbered) == [
+    Check { field: 0, test: :unique([1]) },
+    Check {
+      field: 1,
+      test: :one_of(codes(["48"])),
+      when: Condition { field: 1, codes: codes(["48"]) },
+    },
+  ]
 }
 
 test "unique takes nothing, or further headings" {
