@@ -387,6 +387,34 @@ test "a damaged line doesn't pass for a record of the table's other length" with
   })
 }
 
+test "a damaged line doesn't make a good one a duplicate" with scenarios {
+  (cut, whole) = ("0001", "0001".pad_end(432, '7'))
+  with_tool(() => {
+    write_file("t.csv", "{table_header}8,id,1,4,\n")
+    write_file("c.csv", "field,test,value\nid,unique,\n")
+    pair = run_command("--layout t.csv --checks c.csv", input: "{cut}\n{whole}\n")
+    expect pair.stdout == "line,id,suspect_fields\n1,0001,\n2,0001,\n"
+    expect pair.exit_code == 1 and pair.stderr.starts_with("mixed lengths: ")
+
+    // Each length still has its own duplicates, and it's in columns, not bytes.
+    again = each(whole, whole.replace("7", "é"))
+    ran = run_command("--layout t.csv --checks c.csv", input: "{cut}\n{whole}\n{again}\n{cut}\n")
+    expect ran == CommandResult {
+      exit_code: 1,
+      stdout: "line,id,suspect_fields\n1,0001,\n2,0001,\n3,0001,id\n4,0001,id\n",
+      stderr: """
+        line 3, structure "0001": id (item 8, columns 1-4) is "0001", but it should be unique; it was first on line 2 (check 1)
+        line 4, structure "0001": id (item 8, columns 1-4) is "0001", but it should be unique; it was first on line 1 (check 1)
+        mixed lengths: line 1 has 4 columns and line 2 has 432, so a malformed line was converted; give the right --record-length
+        note: ratings weren't fully checked, as the layout lacks item 43B, 58, 59, 60, 62
+        check 1: 2 failed, 2 passed, 0 skipped
+        4 lines read: 4 converted (2 suspect), 0 malformed
+
+        """,
+    }
+  })
+}
+
 test "the printed layout is the built-in one" with scenarios {
   with_tool(() => {
     write_file("table", run_command("--print-layout").stdout)
