@@ -1,6 +1,6 @@
 // Runs the real main on generated checks and files. It compares what the checks add to a run with a
 // model of their rules, which works in hundredths and searches all the earlier records.
-import server/scenarios { run_command, write_file }
+import server/scenarios { CommandResult, run_command, write_file }
 import ./main
 
 type Field = id | deck | span | length
@@ -58,9 +58,22 @@ fn value_of(field: Field, choice: Choice) -> Value {
   Value { written, cell, hundredths }
 }
 
-data Sample { choices: [Choice; 4], is_malformed: Bool }
+// A line may end at the table's last column, or at the guide's.
+table Length | padding: Size {
+  short      | 0
+  full       | 419
+  malformed  | 1
+}
+
+data Sample { choices: [Choice; 4], length: Length }
 
 fn Sample.value(self, field: Field) -> Value { value_of(field, @choices[Int(field)]) }
+
+fn Sample.ending(self) -> Text { " ".repeat(@length.padding) + "\n" }
+
+fn Sample.line(self) -> Text {
+  Field.all.map(field => @value(field).written).join("") + @ending()
+}
 
 table Codes | text: Str {
   five      | "5"
@@ -143,7 +156,7 @@ fn Rule.failure(self, sample: Sample, earlier: [Sample]) -> Text? {
     :unique(_) => {
       first = try earlier.find_where(other => {
         is_same = @named().all(field => other.value(field).cell == sample.value(field).cell)
-        is_same and not other.is_malformed and not @skips(other)
+        is_same and other.length == sample.length and not @skips(other)
       })
 
       "first on line {first + 1} "
@@ -156,12 +169,7 @@ type Samples = List<Sample> where it.size <= 10
 
 test "checks only add to a run, and add what the model does" (rules: Rules, samples: Samples)
     with scenarios {
-  var input = ""
-  for sample in samples {
-    input += Field.all.map(field => sample.value(field).written).join("")
-    input += if sample.is_malformed { " \n" } else { "\n" }
-  }
-
+  input = samples.map(sample => sample.line()).join("")
   scenarios.run(main.main, autostart: false, () => {
     write_file("layout", layout_table)
     write_file("checks", "field,test,value,when\n" + rules.map(rule => rule.row()).join(""))
@@ -178,7 +186,7 @@ test "checks only add to a run, and add what the model does" (rules: Rules, samp
         next += 1
       }
 
-      if sample.is_malformed { continue }
+      if sample.length is :malformed { continue }
       (cells, some(named)) = plain.stdout.lines()[rows.size].cut_last(',') else panic("no commas")
       var suspects = Field.all.filter(field => named.split(';').any(name => name == field.name))
       for at, rule in rules {
@@ -200,7 +208,8 @@ test "checks only add to a run, and add what the model does" (rules: Rules, samp
       if not suspects.is_empty() { suspect += 1 }
     }
 
-    var ending = plain_report.filter(line => line.starts_with("note:")).map(note => "{note}")
+    notes = plain_report.filter(line => line.cut(':').0 is "note" | "mixed lengths")
+    var ending = notes.map(note => "{note}")
     for at, [failed, passed, skipped] in counts {
       ending.push("check {at + 1}: {failed} failed, {passed} passed, {skipped} skipped")
     }
@@ -210,6 +219,33 @@ test "checks only add to a run, and add what the model does" (rules: Rules, samp
     ending.push("{samples.size.with_noun("line", "lines")} read: {summary}")
     expect report[next..].join("\n") == ending.join("\n")
     expect checked.stdout == rows.join("\n") + "\n"
+  })
+}
+
+fn row_and_findings(ran: CommandResult, line_number: Int) -> List<Str> {
+  ran.stdout.lines().filter(row => row.starts_with("{line_number},"))
+    + ran.stderr.lines().filter(finding => finding.starts_with("line {line_number}: "))
+}
+
+test "no line changes the row or findings of a line of another length" (
+  rules: Rules,
+  samples: Samples,
+  kept: Length,
+) with scenarios {
+  // Each record comes at its own length and then at the one that's kept, so that their cells match.
+  lines = samples + samples.map(sample => Sample { ..sample, length: kept })
+  mixed = lines.map(sample => sample.line()).join("")
+  emptied = lines.map(sample => if sample.length == kept { sample.line() } else { "\n" }).join("")
+  scenarios.run(main.main, autostart: false, () => {
+    write_file("layout", layout_table)
+    write_file("checks", "field,test,value,when\n" + rules.map(rule => rule.row()).join(""))
+    together = run_command("--layout layout --checks checks", input: mixed)
+    alone = run_command("--layout layout --checks checks", input: emptied)
+    for index, sample in lines {
+      if sample.length == kept {
+        expect row_and_findings(together, index + 1) == row_and_findings(alone, index + 1)
+      }
+    }
   })
 }
 
@@ -235,9 +271,8 @@ test "checks take a no_value code for a blank" (rules: Rules, samples: Samples, 
       blanked += if field is not :deck and codes.has(value) { "    " } else { value.written }
     }
 
-    ending = if sample.is_malformed { " \n" } else { "\n" }
-    input += ending
-    blanked += ending
+    input += sample.ending()
+    blanked += sample.ending()
   }
 
   scenarios.run(main.main, autostart: false, () => {
