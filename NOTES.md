@@ -30,6 +30,7 @@ None.
 17. Under a table that lists the type and all four ratings, a record whose written ratings fit
     neither a culvert nor any other type is always reported, whatever the codes. A route under a
     structure may still leave ratings blank.
+18. No line changes the row or findings of a line of another length.
 
 ## Other rules
 - An empty line is malformed. An empty file gives just the headings, and exits with 0 unless its

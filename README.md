@@ -139,7 +139,7 @@ each cell as the CSV shows it, so the code `02` isn't `2`, and it never sees a m
 | `required` | nothing | the field is blank |
 | `one_of` | codes, with `;` between | the field is none of them |
 | `at_least`, `at_most` | a number or a heading | the field is less, or more, than that |
-| `unique` | nothing, or further headings, with `;` between | an earlier record that this check didn't skip has the same cells in the field and all of those |
+| `unique` | nothing, or further headings, with `;` between | an earlier record of the same length, which this check didn't skip, has the same cells in the field and all of those |
 
 A number is digits, perhaps with a point and more digits, and comparisons are exact. A text field
 that's all digits, such as a year, is a whole number. Other text on either side fails the
@@ -163,6 +163,9 @@ others, and each check has a line just before the summary:
 
 A table with no checks is refused, with exit 2 and no CSV. So is one with an unknown heading or
 test, an empty code, or a `value` or `when` of the wrong form, and the message names its line.
+
+`unique` compares a record only with earlier lines of the same number of columns, so **a duplicate
+across two lengths isn't reported.** Such a file still gets the warning of mixed lengths, and exit 1.
 
 A `unique` check keeps the cells that it has seen in memory. For 750,000 records and three fields,
 that's about 130 MB.
@@ -197,14 +200,15 @@ proofs stop.
 - In a comparison that's accepted, a `value` that's a heading means that field, and one that's a
   number means that number. So none is both.
 - Checks change no field's cell, and take away no row or finding.
-- `unique` fails a record exactly when it remembers one with the same cells. It remembers each
-  record that passes, with its line, and forgets none.
+- `unique` fails a record exactly when it remembers one with the same cells and the same number of
+  columns. It remembers each record that passes, with its line, and forgets none.
 
 **Rows and findings**
 - A line of an accepted length gets a row, with its line number and each cell under its own heading.
   Any other line is reported as malformed, and no check sees it. If your table accepts two lengths, a
   damaged line that has either one counts as a record, for the checks too.
-- No line affects another's row or findings, except through what `unique` remembers.
+- No line affects another's row or findings, except through what `unique` remembers of lines of the
+  same length.
 - Once a line's bytes have been read as characters, working out its row and findings can't crash.
 - A row has one finding for each suspect cell, then one for each failed check in the table's order,
   and no others. Each opens with the record's line and structure number, and the field's heading,
@@ -238,7 +242,8 @@ a row or a finding is passed on to be written. So these are only tested:
 
 One test compares the whole CSV and report with a model's, on generated tables and files, and
 another adds generated codes. A third does so for what generated checks add, and a fourth tests that
-they take a code for a blank. Three convert 750,000 lines, one with a dozen checks and one with
-codes, and each takes a few seconds.
+they take a code for a blank. A fifth tests that no line changes the row or findings of a line of
+another length. Three convert 750,000 lines, one with a dozen checks and one with codes, and each
+takes a few seconds.
 
 **Checked at run time:** that the built-in table can be read. A test reads it too.

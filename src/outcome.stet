@@ -1,5 +1,5 @@
-// What one line of the input comes to. Only a check for duplicates depends on other lines, and it
-// never sees a malformed one, so that can't disturb those after it.
+// What one line of the input comes to. Only a check for duplicates depends on other lines, and just
+// on those of the same length, so a malformed one can't disturb the good ones after it.
 import ./checks { Check, all_suit }
 import ./layout { Column, Layout }
 import ./line { Line }
@@ -35,10 +35,11 @@ pub fn Outcome.new(
   claim if result.row is none { result.verdicts.size == 0 and identical(seen, old seen) }
   claim if record.read_cells(line, layout, lengths) is some(cells) {
     result.verdicts.size == checks.size and every at, check in checks {
-      verdict.is_right(result.verdicts[at], check, layout, cells, (old seen)[at])
+      verdict.is_right(result.verdicts[at], check, layout, line.length, cells, (old seen)[at])
         and verdict.remembers(
           line_number,
           check,
+          line.length,
           cells,
           result.verdicts[at],
           (old seen)[at],
@@ -82,7 +83,7 @@ pub fn Outcome.new(
   cells = record.read_cells(line, layout, lengths)
     else return Outcome { row: none, messages: [report.malformed(line_number, line, lengths)] }
 
-  verdicts = verdict.judge_all(line_number, checks, layout, cells, edit seen)
+  verdicts = verdict.judge_all(line_number, checks, layout, line.length, cells, edit seen)
   messages = report.findings(line_number, line, layout, cells)
     + report.check_findings(line_number, line, layout, cells, checks, verdicts)
   row = record.csv_row(line_number, layout, cells, verdict.failed_fields(checks, verdicts))

@@ -8,9 +8,14 @@ import ./record { Cell }
 // A duplicate's failure has the line of the first record like it.
 pub type Verdict = skipped | passed | failed(first_line: Int?)
 
-// What a check remembers of earlier records: the line where it first saw each set of cells. Only
-// `unique` puts anything there.
-pub type Seen = Map<List<Text>, Int>
+// What a check remembers of earlier records: for each length of line, the line where it first saw
+// each set of cells. Only `unique` puts anything there. It keeps lengths apart because, if a file
+// has two, either may be the damaged one.
+pub type Seen = Map<Int, Map<List<Text>, Int>>
+
+spec fn first_line_in(seen: Seen, length: Int, key: [Text]) -> Int? {
+  if seen.get(length) is some(lines) { lines.get(key) } else { none }
+}
 
 // README.md's four reasons to skip a record.
 spec fn skips(check: Check, layout: Layout, cells: [Cell]) -> Bool {
@@ -40,11 +45,12 @@ spec fn limit_of(bound: Bound, layout: Layout, cells: [Cell]) -> Number? {
 }
 
 // README.md's table of tests, for a record that isn't skipped.
-spec fn fails_test(check: Check, layout: Layout, cells: [Cell], seen: Seen) -> Bool {
+spec fn fails_test(check: Check, layout: Layout, length: Int, cells: [Cell], seen: Seen) -> Bool {
   match check.test {
     :required => cells[check.field].text == ""
     :one_of(codes) => not codes.has(cells[check.field].text)
-    :unique(_) => seen.has(check.operands().map(at => cells[at].text))
+    :unique(_) =>
+      first_line_in(seen, length, check.operands().map(at => cells[at].text)) is not none
     :compare(comparison, bound) => {
       own = value_at(check.field, layout, cells) else return true
       limit = limit_of(bound, layout, cells) else return true
@@ -58,20 +64,22 @@ pub spec fn is_right(
   verdict: Verdict,
   check: Check,
   layout: Layout,
+  length: Int,
   cells: [Cell],
   seen: Seen,
 ) -> Bool {
   opaque
   if skips(check, layout, cells) { return verdict is :skipped }
-  if not fails_test(check, layout, cells, seen) { return verdict is :passed }
+  if not fails_test(check, layout, length, cells, seen) { return verdict is :passed }
   key = check.operands().map(at => cells[at].text)
-  verdict == :failed(if check.test is :unique(_) { seen.get(key) } else { none })
+  verdict == :failed(if check.test is :unique(_) { first_line_in(seen, length, key) } else { none })
 }
 
 // A check for duplicates remembers each record that passes it, and nothing else ever changes.
 pub spec fn remembers(
   line_number: Int,
   check: Check,
+  length: Int,
   cells: [Cell],
   verdict: Verdict,
   before: Seen,
@@ -79,20 +87,24 @@ pub spec fn remembers(
 ) -> Bool {
   opaque
   is_new = check.test is :unique(_) and verdict is :passed
-  every key: List<Text> {
-    if is_new and key == check.operands().map(at => cells[at].text) {
-      after.get(key) == line_number
-    } else {
-      after.get(key) == before.get(key)
+  every other: Int {
+    every key: List<Text> {
+      if is_new and other == length and key == check.operands().map(at => cells[at].text) {
+        first_line_in(after, other, key) == line_number
+      } else {
+        first_line_in(after, other, key) == first_line_in(before, other, key)
+      }
     }
   }
 }
 
 // Returns a verdict for each check, in the table's order. Each check has its own entry in `seen`.
+// `length` is the number of columns in the record's line.
 pub fn judge_all(
   line_number: Int,
   checks: [Check],
   layout: Layout,
+  length: Int,
   cells: [Cell],
   edit seen: [Seen],
 ) -> List<Verdict> {
@@ -101,13 +113,13 @@ pub fn judge_all(
     record.are_cells_of(cells, layout)
   claim result.size == checks.size
   claim every at, check in checks {
-    is_right(result[at], check, layout, cells, (old seen)[at])
-      and remembers(line_number, check, cells, result[at], (old seen)[at], seen[at])
+    is_right(result[at], check, layout, length, cells, (old seen)[at])
+      and remembers(line_number, check, length, cells, result[at], (old seen)[at], seen[at])
   }
 
   var verdicts = List<Verdict>()
   for at, check in checks {
-    verdicts.push(judge(line_number, check, layout, cells, edit seen[at]))
+    verdicts.push(judge(line_number, check, layout, length, cells, edit seen[at]))
   }
 
   verdicts
@@ -117,12 +129,13 @@ fn judge(
   line_number: Int,
   check: Check,
   layout: Layout,
+  length: Int,
   cells: [Cell],
   edit seen: Seen,
 ) -> Verdict {
   proved require check.suits(layout), record.are_cells_of(cells, layout)
-  claim is_right(result, check, layout, cells, old seen)
-  claim remembers(line_number, check, cells, result, old seen, seen)
+  claim is_right(result, check, layout, length, cells, old seen)
+  claim remembers(line_number, check, length, cells, result, old seen, seen)
 
   // The harm would be a blank that passes or fails a comparison, as if it were zero.
   claim if check.test is :compare(_, bound) and result is not :skipped {
@@ -142,8 +155,9 @@ fn judge(
     }
     :unique(further) => {
       key = [cell.text] + further.map(at => cells[at].text)
-      if seen.get(key) is some(first_line) { return :failed(first_line) }
-      seen[key] = line_number
+      edit lines = seen.get_or_insert(length, Map())
+      if lines.get(key) is some(first_line) { return :failed(first_line) }
+      lines[key] = line_number
       true
     }
   }
