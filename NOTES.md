@@ -58,5 +58,6 @@ None.
 - `12.5` in a text field isn't a number, and fails a comparison.
 - A heading or a code in `when` may contain `=`. The heading is the longest one that fits.
 - `--print-layout` converts nothing and reads no table, so it exits with 0 even beside `--layout` or
-  `--checks`, unless an option with a value is repeated. It may be repeated itself.
+  `--checks`, unless one of those or `--record-length` is given twice. A second `--print-layout` is
+  accepted.
 - If the CSV's reader goes away, as with `| head`, the run ends quietly with 141.

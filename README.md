@@ -117,8 +117,8 @@ bridge whose deck is N is still reported. A code in the channel's rating does ta
 
 **Nor can it hide a type that isn't two digits,** since the ratings can't be checked against one.
 With the code `XX`, that cell is empty, but keeps its finding and its place in `suspect_fields`. A
-coded type of two digits, such as 99, has no finding, and the ratings are checked against it. In item
-43, the type is the last two columns.
+coded type of two digits, such as 99, has no finding, and the ratings are checked against it. In
+item 43, the type is the last two columns.
 
 ## Your own checks
     out/nbi --checks examples/checks.csv examples/bridges.txt
@@ -192,7 +192,8 @@ proofs stop.
   to 22 is itself suspect, unless it's two digits and its field holds a `no_value` code.
 - No code, in any field, hides a mismatch in item 58, 59, 60 or 62, or makes one up.
 - If your table lists the type, a record whose ratings fit neither a culvert nor any other structure
-  has a finding, whatever its type and your codes are. A route under a structure may leave them blank.
+  has a finding, whatever its type and your codes are. A route under a structure may leave them
+  blank.
 
 **Your checks**
 - Each check fails, passes or skips each converted record by the [rules above](#your-own-checks),
@@ -207,8 +208,8 @@ proofs stop.
 - A line of an accepted length gets a row, with its line number and each cell under its own heading.
   Any other line is reported as malformed, and no check sees it. If your table accepts two lengths, a
   damaged line that has either one counts as a record, for the checks too.
-- No line affects another's row or findings, except through what `unique` remembers of lines of the
-  same length.
+- No line affects another's row or findings, except through what `unique` remembers. A line reads
+  and changes only what's remembered for its own length.
 - Once a line's bytes have been read as characters, working out its row and findings can't crash.
 - A row has one finding for each suspect cell, then one for each failed check in the table's order,
   and no others. Each opens with the record's line and structure number, and the field's heading,
