@@ -1,28 +1,17 @@
-// These tests run the real main with a layout that has codes for no value.
-import server/scenarios { CommandResult, run_command, write_file }
-import ./main
+// Codes that mean no value, and how ratings and checks treat them.
+import server/scenarios { CommandResult }
+import ./helpers { run_nbi, when_header }
 
-// Every layout here starts with an id in columns 1 to 4, and then has these fields.
-fn run_coded(fields: Str, input: Str, checks: Str? = none) -> CommandResult {
-  var ran = CommandResult {}, arguments = "--layout t.csv"
-  scenarios.run(main.main, autostart: false, () => {
-    write_file("t.csv", "item,heading,start,end,decimals,no_value\n8,id,1,4,,\n{fields}")
-    if checks is some(rows) {
-      write_file("c.csv", "field,test,value,when\n{rows}")
-      arguments += " --checks c.csv"
-    }
-
-    ran = run_command(arguments, input: input)
-  })
-
-  ran
+// Returns a layout that has an id in columns 1 to 4, and then these fields.
+fn coded(fields: Str) -> Text {
+  "item,heading,start,end,decimals,no_value\n8,id,1,4,,\n{fields}"
 }
 
 const note = "note: ratings weren't fully checked, as the layout lacks item 43B, 58, 59, 60, 62"
-const clear_and_rebuilt = "10,clear,5,8,2,99.99\n106,rebuilt,9,12,,0000\n"
+const clear_and_rebuilt = coded("10,clear,5,8,2,99.99\n106,rebuilt,9,12,,0000\n")
 
 test "a code empties its own field's cell, and that's no fault" with scenarios {
-  expect run_coded(clear_and_rebuilt, "000199990000\n000299981987\n000000000000\n0004        \n")
+  expect run_nbi("000199990000\n000299981987\n000000000000\n0004        \n", clear_and_rebuilt)
     == CommandResult {
       stdout: """
         line,id,clear,rebuilt,suspect_fields
@@ -38,7 +27,7 @@ test "a code empties its own field's cell, and that's no fault" with scenarios {
 
 test "each of several codes matches a whole cell, in the same case" with scenarios {
   input = "0001999NONE   \n0002000UNKNOWN\n0003  0  NONE \n0004998None   \n0005099NONE RD\n"
-  expect run_coded("56,left,5,7,1, 99.9 ; 0.0\n9,place,8,14,,NONE;UNKNOWN\n", input)
+  expect run_nbi(input, coded("56,left,5,7,1, 99.9 ; 0.0\n9,place,8,14,,NONE;UNKNOWN\n"))
     == CommandResult {
       stdout: """
         line,id,left,place,suspect_fields
@@ -55,7 +44,7 @@ test "each of several codes matches a whole cell, in the same case" with scenari
 
 test "a code has to be the cell exactly as the CSV would show it" with scenarios {
   fields = "10,clear,5,8,2,9999;99.990\n106,rebuilt,9,12,,0\n"
-  expect run_coded(fields, "000199990000\n00029999   0\n") == CommandResult {
+  expect run_nbi("000199990000\n00029999   0\n", coded(fields)) == CommandResult {
     stdout: "line,id,clear,rebuilt,suspect_fields\n1,0001,99.99,0000,\n2,0002,99.99,,\n",
     stderr: "{note}\n2 lines read: 2 converted (0 suspect), 0 malformed\n",
   }
@@ -63,7 +52,7 @@ test "a code has to be the cell exactly as the CSV would show it" with scenarios
 
 test "a bad number matches no code, and fields that overlap go by their own" with scenarios {
   input = "00019999\n0002XXXX\n0003999\n00040450\n"
-  expect run_coded("10,clear,5,8,2,99.99;XXXX\n,written,5,8,,\n", input) == CommandResult {
+  expect run_nbi(input, coded("10,clear,5,8,2,99.99;XXXX\n,written,5,8,,\n")) == CommandResult {
     exit_code: 1,
     stdout: """
       line,id,clear,written,suspect_fields
@@ -83,20 +72,20 @@ test "a bad number matches no code, and fields that overlap go by their own" wit
 }
 
 test "text with a control character matches no code" with scenarios {
-  ran = run_coded("9,place,5,7,,A\tB\n", "0001A\tB\n")
-  expect ran.exit_code == 1 and ran == run_coded("9,place,5,7,,\n", "0001A\tB\n")
+  ran = run_nbi("0001A\tB\n", coded("9,place,5,7,,A\tB\n"))
+  expect ran.exit_code == 1 and ran == run_nbi("0001A\tB\n", coded("9,place,5,7,,\n"))
 }
 
 test "an empty code stops the run before any output" with scenarios {
-  expect run_coded("10,clear,5,8,2,99.99;\n", "00019999\n") == CommandResult {
+  expect run_nbi("00019999\n", coded("10,clear,5,8,2,99.99;\n")) == CommandResult {
     exit_code: 2,
     stderr: "nbi: can't use the layout: a code is empty, on line 3\n",
   }
 }
 
 test "a comparison skips a code" with scenarios {
-  checks = "clear,at_most,30,\nrebuilt,at_least,1900,\n"
-  ran = run_coded(clear_and_rebuilt, "000199990000\n000204501987\n000345000000\n", checks)
+  checks = "{when_header}clear,at_most,30,\nrebuilt,at_least,1900,\n"
+  ran = run_nbi("000199990000\n000204501987\n000345000000\n", clear_and_rebuilt, checks)
   expect ran.exit_code == 1 and ran.stdout == """
     line,id,clear,rebuilt,suspect_fields
     1,0001,,,
@@ -109,8 +98,8 @@ test "a comparison skips a code" with scenarios {
 }
 
 test "a code is a blank to required, unique and when" with scenarios {
-  checks = "clear,required,,\nid,unique,rebuilt,\nid,required,,rebuilt=0000\n"
-  ran = run_coded(clear_and_rebuilt, "000199990000\n00010450    \n000104501987\n", checks)
+  checks = "{when_header}clear,required,,\nid,unique,rebuilt,\nid,required,,rebuilt=0000\n"
+  ran = run_nbi("000199990000\n00010450    \n000104501987\n", clear_and_rebuilt, checks)
   expect ran.exit_code == 1 and ran.stdout == """
     line,id,clear,rebuilt,suspect_fields
     1,0001,,,clear
@@ -122,18 +111,23 @@ test "a code is a blank to required, unique and when" with scenarios {
 }
 
 test "a code that fails required is quoted, with the reason" with scenarios {
-  expect run_coded(clear_and_rebuilt, "000199991987\n0002    1987\n", "clear,required,,\n").stderr
-    == """
-      line 1, structure "0001": clear (item 10, columns 5-8) is "9999", but it's required, and that code means no value (check 1)
-      line 2, structure "0002": clear (item 10, columns 5-8) is blank, but it's required (check 1)
-      {note}
-      check 1: 2 failed, 0 passed, 0 skipped
-      2 lines read: 2 converted (2 suspect), 0 malformed
+  expect run_nbi(
+    "000199991987\n0002    1987\n",
+    clear_and_rebuilt,
+    "{when_header}clear,required,,\n",
+  ).stderr == """
+    line 1, structure "0001": clear (item 10, columns 5-8) is "9999", but it's required, and that code means no value (check 1)
+    line 2, structure "0002": clear (item 10, columns 5-8) is blank, but it's required (check 1)
+    {note}
+    check 1: 2 failed, 0 passed, 0 skipped
+    2 lines read: 2 converted (2 suspect), 0 malformed
 
-      """
+    """
 }
 
-const rated_fields = """
+const rated_table = """
+  item,heading,start,end,decimals,no_value
+  8,id,1,4,,
   5A,route,5,5,,2
   43B,type,6,7,,19;99;XX
   58,deck,8,8,,N
@@ -151,12 +145,12 @@ test "a code never makes a mismatch of a rating that fits" with scenarios {
     ("0001119NNN87", "1,0001,1,,,,,8,7,"),  // It's still a culvert.
     ("0001202     ", "1,0001,,02,,,,,,"),   // It's still a route under a structure.
   )
-  ran = run_coded(rated_fields, input)
+  ran = run_nbi(input, rated_table)
   expect ran.exit_code == 0 and ran.stdout == "{rated_headings}{row}\n"
 }
 
 test "a code in a rating or in the type never hides a mismatch" with scenarios {
-  expect run_coded(rated_fields, "0001102N778N\n0002119N7N8X\n") == CommandResult {
+  expect run_nbi("0001102N778N\n0002119N7N8X\n", rated_table) == CommandResult {
     exit_code: 1,
     stdout: "{rated_headings}1,0001,1,02,,7,7,8,,deck\n2,0002,1,,,7,,8,,sup;cul\n",
     stderr: """
@@ -170,20 +164,20 @@ test "a code in a rating or in the type never hides a mismatch" with scenarios {
 }
 
 test "a code in the channel's rating, or in a type of two digits, earns no finding" with scenarios {
-  ran = run_coded(rated_fields, "0001199777XN")
+  ran = run_nbi("0001199777XN", rated_table)
   expect ran.exit_code == 0 and ran.stdout == "{rated_headings}1,0001,1,,7,7,7,,,\n"
 }
 
 test "a type that isn't two digits gets the finding that it would without its code" with scenarios {
-  ran = run_coded(rated_fields, "00011XX777XN")
+  ran = run_nbi("00011XX777XN", rated_table)
   expect ran.exit_code == 1 and ran.stdout == "{rated_headings}1,0001,1,,7,7,7,,,type\n"
-  expect ran.stderr == run_coded(rated_fields.replace(";XX", ""), "00011XX777XN").stderr
+  expect ran.stderr == run_nbi("00011XX777XN", rated_table.replace(";XX", "")).stderr
 }
 
 test "a code in the type doesn't hide impossible ratings, and is a blank to checks" with scenarios {
   fields = "43B,type,5,6,,XX;99\n58,deck,7,7,,\n59,sup,8,8,,\n60,sub,9,9,,\n62,cul,10,10,,\n"
   input = "0001XX7777\n0002XX777N\n000399777N\n0004997777\n000519NNN6\n"
-  expect run_coded(fields, input, "type,one_of,02;19,\n") == CommandResult {
+  expect run_nbi(input, coded(fields), "{when_header}type,one_of,02;19,\n") == CommandResult {
     exit_code: 1,
     stdout: """
       line,id,type,deck,sup,sub,cul,suspect_fields
@@ -208,6 +202,6 @@ test "a code in the type doesn't hide impossible ratings, and is a blank to chec
 test "in a coded item 43, the type is the last two columns" with scenarios {
   (written, suspects) =
     each(("3XX", "type"), ("99 ", "type"), ("  9", "type"), (" 99", ""), ("X99", ""), ("é99", ""))
-  expect run_coded("43,type,5,7,,{written}\n", "0001{written}").stdout
+  expect run_nbi("0001{written}", coded("43,type,5,7,,{written}\n")).stdout
     == "line,id,type,suspect_fields\n1,0001,,{suspects}\n"
 }

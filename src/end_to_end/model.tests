@@ -1,7 +1,7 @@
 // Runs the real main on generated tables and files, and compares all that it writes with a model.
 // This covers what the proofs don't: reading the table, splitting lines, and the CSV's own bytes.
-import server/scenarios { CommandResult, run_command, write_file }
-import ./main
+import server/scenarios { CommandResult }
+import ./helpers { run_nbi }
 
 table Id     | text: Str | cell: Str | in_report: Str {
   zeros      | "007"     | "007"     | `, structure "007"`
@@ -261,20 +261,14 @@ fn model(samples: [Sample], first: Int, codes: [Codes]) -> CommandResult {
 type First = Int where 0 <= it < 9
 
 test "the CSV and the report match the model" (samples: Samples, first: First) with scenarios {
-  scenarios.run(main.main, autostart: false, () => {
-    write_file("table", table_text(first))
-    expect run_command("--layout table", input: file_bytes(samples, first))
-      == model(samples, first, [Codes.empty; 9])
-  })
+  expect run_nbi(file_bytes(samples, first), table_text(first))
+    == model(samples, first, [Codes.empty; 9])
 }
 
 test "so they do for a table with codes" (samples: Samples, first: First, codes: [Codes; 9])
     with scenarios {
-  scenarios.run(main.main, autostart: false, () => {
-    write_file("table", table_text(first, codes))
-    expect run_command("--layout table", input: file_bytes(samples, first))
-      == model(samples, first, codes)
-  })
+  expect run_nbi(file_bytes(samples, first), table_text(first, codes))
+    == model(samples, first, codes)
 }
 
 // What a line may hold, including the parts of a byte-order mark.
@@ -294,9 +288,5 @@ type MarkedLines = List<(MarkCount, Pieces)> where it.size <= 5
 test "byte-order marks at the start of a line change nothing" (lines: MarkedLines) with scenarios {
   plain = lines.map(line => line.1.flat_map(piece => copy piece.bytes))
   marked = List.filled_by(lines.size, at => concat(["\u{feff}".repeat(lines[at].0), plain[at]]))
-  scenarios.run(main.main, autostart: false, () => {
-    write_file("table", table_text(0))
-    expect run_command("--layout table", input: marked.join("\n"))
-      == run_command("--layout table", input: plain.join("\n"))
-  })
+  expect run_nbi(marked.join("\n"), table_text(0)) == run_nbi(plain.join("\n"), table_text(0))
 }

@@ -1,7 +1,7 @@
 // Runs the real main on generated checks and files. It compares what the checks add to a run with a
 // model of their rules, which works in hundredths and searches all the earlier records.
-import server/scenarios { CommandResult, run_command, write_file }
-import ./main
+import server/scenarios { CommandResult }
+import ./helpers { run_nbi, when_header }
 
 type Field = id | deck | span | length
 
@@ -112,6 +112,8 @@ fn Rule.row(self) -> Text {
   "{@field.name},{test_and_value},{when}\n"
 }
 
+fn checks_table(rules: [Rule]) -> Text { when_header + rules.map(rule => rule.row()).join("") }
+
 fn Codes.has(self, value: Value) -> Bool { @text.split(';').any(code => value.cell == code) }
 
 fn Rule.named(self) -> List<Field> {
@@ -170,56 +172,52 @@ type Samples = List<Sample> where it.size <= 10
 test "checks only add to a run, and add what the model does" (rules: Rules, samples: Samples)
     with scenarios {
   input = samples.map(sample => sample.line()).join("")
-  scenarios.run(main.main, autostart: false, () => {
-    write_file("layout", layout_table)
-    write_file("checks", "field,test,value,when\n" + rules.map(rule => rule.row()).join(""))
-    plain = run_command("--layout layout", input: input)
-    checked = run_command("--layout layout --checks checks", input: input)
-    (plain_report, report) = (plain.stderr.lines(), checked.stderr.lines())
+  plain = run_nbi(input, layout_table)
+  checked = run_nbi(input, layout_table, checks_table(rules))
+  (plain_report, report) = (plain.stderr.lines(), checked.stderr.lines())
 
-    var rows: List<Text> = [plain.stdout.lines()[0]], next = 0, suspect = 0
-    var counts = List.filled(rules.size, [0, 0, 0])
-    for index, sample in samples {
-      start = "line {index + 1}: "
-      for finding in plain_report.filter(line => line.starts_with(start)) {
-        expect report[next] == finding
+  var rows: List<Text> = [plain.stdout.lines()[0]], next = 0, suspect = 0
+  var counts = List.filled(rules.size, [0, 0, 0])
+  for index, sample in samples {
+    start = "line {index + 1}: "
+    for finding in plain_report.filter(line => line.starts_with(start)) {
+      expect report[next] == finding
+      next += 1
+    }
+
+    if sample.length is :malformed { continue }
+    (cells, some(named)) = plain.stdout.lines()[rows.size].cut_last(',') else panic("no commas")
+    var suspects = Field.all.filter(field => named.split(';').any(name => name == field.name))
+    for at, rule in rules {
+      if rule.skips(sample) {
+        counts[at][2] += 1
+      } else if rule.failure(sample, samples[..index]) is some(mention) {
+        expect report[next].starts_with("{start}{rule.field.name} (")
+        expect report[next].contains(mention) and report[next].ends_with(" (check {at + 1})")
         next += 1
+        counts[at][0] += 1
+        suspects.push(rule.field)
+      } else {
+        counts[at][1] += 1
       }
-
-      if sample.length is :malformed { continue }
-      (cells, some(named)) = plain.stdout.lines()[rows.size].cut_last(',') else panic("no commas")
-      var suspects = Field.all.filter(field => named.split(';').any(name => name == field.name))
-      for at, rule in rules {
-        if rule.skips(sample) {
-          counts[at][2] += 1
-        } else if rule.failure(sample, samples[..index]) is some(mention) {
-          expect report[next].starts_with("{start}{rule.field.name} (")
-          expect report[next].contains(mention) and report[next].ends_with(" (check {at + 1})")
-          next += 1
-          counts[at][0] += 1
-          suspects.push(rule.field)
-        } else {
-          counts[at][1] += 1
-        }
-      }
-
-      names = Field.all.filter(field => suspects.has(field)).map(field => field.name)
-      rows.push("{cells},{names.join(";")}")
-      if not suspects.is_empty() { suspect += 1 }
     }
 
-    notes = plain_report.filter(line => line.cut(':').0 is "note" | "mixed lengths")
-    var ending = notes.map(note => "{note}")
-    for at, [failed, passed, skipped] in counts {
-      ending.push("check {at + 1}: {failed} failed, {passed} passed, {skipped} skipped")
-    }
+    names = Field.all.filter(field => suspects.has(field)).map(field => field.name)
+    rows.push("{cells},{names.join(";")}")
+    if not suspects.is_empty() { suspect += 1 }
+  }
 
-    converted = rows.size - 1
-    summary = "{converted} converted ({suspect} suspect), {samples.size - converted} malformed"
-    ending.push("{samples.size.with_noun("line", "lines")} read: {summary}")
-    expect report[next..].join("\n") == ending.join("\n")
-    expect checked.stdout == rows.join("\n") + "\n"
-  })
+  notes = plain_report.filter(line => line.cut(':').0 is "note" | "mixed lengths")
+  var ending = notes.map(note => "{note}")
+  for at, [failed, passed, skipped] in counts {
+    ending.push("check {at + 1}: {failed} failed, {passed} passed, {skipped} skipped")
+  }
+
+  converted = rows.size - 1
+  summary = "{converted} converted ({suspect} suspect), {samples.size - converted} malformed"
+  ending.push("{samples.size.with_noun("line", "lines")} read: {summary}")
+  expect report[next..].join("\n") == ending.join("\n")
+  expect checked.stdout == rows.join("\n") + "\n"
 }
 
 fn row_and_findings(ran: CommandResult, line_number: Int) -> List<Str> {
@@ -236,17 +234,13 @@ test "no line changes the row or findings of a line of another length" (
   lines = samples + samples.map(sample => Sample { ..sample, length: kept })
   mixed = lines.map(sample => sample.line()).join("")
   emptied = lines.map(sample => if sample.length == kept { sample.line() } else { "\n" }).join("")
-  scenarios.run(main.main, autostart: false, () => {
-    write_file("layout", layout_table)
-    write_file("checks", "field,test,value,when\n" + rules.map(rule => rule.row()).join(""))
-    together = run_command("--layout layout --checks checks", input: mixed)
-    alone = run_command("--layout layout --checks checks", input: emptied)
-    for index, sample in lines {
-      if sample.length == kept {
-        expect row_and_findings(together, index + 1) == row_and_findings(alone, index + 1)
-      }
+  together = run_nbi(mixed, layout_table, checks_table(rules))
+  alone = run_nbi(emptied, layout_table, checks_table(rules))
+  for index, sample in lines {
+    if sample.length == kept {
+      expect row_and_findings(together, index + 1) == row_and_findings(alone, index + 1)
     }
-  })
+  }
 }
 
 // Each failure's finding ends with its check, and the rest may quote what's written.
@@ -275,13 +269,8 @@ test "checks take a no_value code for a blank" (rules: Rules, samples: Samples, 
     blanked += sample.ending()
   }
 
-  scenarios.run(main.main, autostart: false, () => {
-    write_file("plain", layout_table)
-    write_file("coded", coded_table)
-    write_file("checks", "field,test,value,when\n" + rules.map(rule => rule.row()).join(""))
-    coded = run_command("--layout coded --checks checks", input: input)
-    plain = run_command("--layout plain --checks checks", input: blanked)
-    expect coded.stdout == plain.stdout
-    expect without_wording(coded.stderr) == without_wording(plain.stderr)
-  })
+  coded = run_nbi(input, coded_table, checks_table(rules))
+  plain = run_nbi(blanked, layout_table, checks_table(rules))
+  expect coded.stdout == plain.stdout
+  expect without_wording(coded.stderr) == without_wording(plain.stderr)
 }

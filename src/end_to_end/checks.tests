@@ -1,6 +1,6 @@
-// These tests run the real main with a table of checks.
-import server/scenarios { CommandResult, run_command, write_file }
-import ./main
+// The user's own checks.
+import server/scenarios { CommandResult }
+import ./helpers { checks_header, run_nbi, when_header }
 
 const layout_table = """
   item,heading,start,end,decimals
@@ -18,22 +18,11 @@ const layout_table = """
   """
 
 const headings = "line,state,id,rec,type,deck,sup,sub,cul,built,span,length,suspect_fields\n"
-const header = "field,test,value\n"
-
-fn run_checks(checks_table: Str, records: [Text]) -> CommandResult {
-  var ran = CommandResult {}
-  scenarios.run(main.main, autostart: false, () => {
-    write_file("t.csv", layout_table)
-    write_file("c.csv", checks_table)
-    ran = run_command("--layout t.csv --checks c.csv", input: records.join("\n"))
-  })
-
-  ran
-}
 
 test "failures follow the other findings, and each field is named once" with scenarios {
   rows = "length,one_of,7.0\ndeck,one_of,8;9\nstate,required,\ndeck,one_of,N\n"
-  expect run_checks(header + rows, ["  00011027777196512000355", "short"]) == CommandResult {
+  records = ["  00011027777196512000355", "short"]
+  expect run_nbi(records.join("\n"), layout_table, checks_header + rows) == CommandResult {
     exit_code: 1,
     stdout: "{headings}1,,0001,1,02,7,7,7,7,1965,12.00,35.5,state;deck;cul;length\n",
     stderr: """
@@ -61,12 +50,13 @@ test "a code is matched as the CSV shows it" with scenarios {
     ("length,one_of,0355;35.50", 1),
     ("cul,one_of,n", 1),
   )
-  expect run_checks(header + row, ["060001102777N196512000355"]).exit_code == exit_code
+  expect run_nbi("060001102777N196512000355", layout_table, checks_header + row).exit_code
+    == exit_code
 }
 
 test "a cell that was left empty isn't reported again" with scenarios {
   rows = "length,required,\nbuilt,required,\nlength,one_of,1.0\nbuilt,one_of,1\n"
-  ran = run_checks(header + rows, ["060001102777N19\t5120003O5"])
+  ran = run_nbi("060001102777N19\t5120003O5", layout_table, checks_header + rows)
   expect ran.exit_code == 1 and not ran.stderr.contains("(check")
   for number in 1..=4 {
     expect ran.stderr.contains("check {number}: 0 failed, 0 passed, 1 skipped\n")
@@ -75,14 +65,16 @@ test "a cell that was left empty isn't reported again" with scenarios {
 
 test "a check skips a record whose when cell is none of its codes" with scenarios {
   records = ["1", "2", "3", " ", "\t"].map(rec => "060001{rec}02777N19651200    ")
-  ran = run_checks("field,test,value,when\nlength,required,,rec=1;2", records)
+  checks = "{when_header}length,required,,rec=1;2"
+  ran = run_nbi(records.join("\n"), layout_table, checks)
   expect ran.stdout.lines()[1..].map(row => row.ends_with(",length"))
     == [true, true, false, false, false]
   expect ran.stderr.contains("check 1: 2 failed, 0 passed, 3 skipped\n")
 }
 
 test "a check that never ran has its line, between the notes and the summary" with scenarios {
-  expect run_checks("{header}id,required,", ["short"]).stderr.lines()[1..] == [
+  checks = "{checks_header}id,required,"
+  expect run_nbi("short", layout_table, checks).stderr.lines()[1..] == [
     "note: if this file's records have another length, give it with --record-length",
     "check 1: 0 failed, 0 passed, 0 skipped",
     "1 line read: 0 converted (0 suspect), 1 malformed",
@@ -98,7 +90,7 @@ test "a bad table of checks stops the run before any output" with scenarios {
       `"lenght" is neither a number nor a heading of the layout, on line 3`,
     ),
   )
-  expect run_checks(header + rows, ["060001102777N196512000355"])
+  expect run_nbi("060001102777N196512000355", layout_table, checks_header + rows)
     == CommandResult { exit_code: 2, stderr: "nbi: can't use the checks: {message}\n" }
 }
 
@@ -110,7 +102,8 @@ test "a span may equal its structure's length, but not exceed it" with scenarios
     "060004102777N19651200    ",
     "060005102777N1965120003O5",
   ]
-  expect run_checks("{header}span,at_most,length", records) == CommandResult {
+  checks = "{checks_header}span,at_most,length"
+  expect run_nbi(records.join("\n"), layout_table, checks) == CommandResult {
     exit_code: 1,
     stdout: headings + """
       1,06,0001,1,02,7,7,7,N,1965,35.50,35.5,
@@ -131,13 +124,15 @@ test "a span may equal its structure's length, but not exceed it" with scenarios
 }
 
 test "a blank isn't zero, and a zero isn't blank" with scenarios {
-  ran = run_checks("field,test,value,when\nlength,required,,rec=1\nlength,at_least,6.1,", [
+  checks = "{when_header}length,required,,rec=1\nlength,at_least,6.1,"
+  records: List<Text> = [
     "060001102777N19651200    ",
     "060002102777N196512000000",
     "060003102777N196512000061",
     "060004202    19651200    ",
     "060005102777N1965120061  ",
-  ])
+  ]
+  ran = run_nbi(records.join("\n"), layout_table, checks)
   expect ran.exit_code == 1 and ran.stdout == headings + """
     1,06,0001,1,02,7,7,7,N,1965,12.00,,length
     2,06,0002,1,02,7,7,7,N,1965,12.00,0.0,length
@@ -157,7 +152,8 @@ test "years and ratings are compared, and a rating that fits isn't a mismatch" w
     "0600031193NN6196512000355",
     "060004102577719X512000355",
   ]
-  expect run_checks("{header}built,at_most,2027\ndeck,at_least,5", records) == CommandResult {
+  checks = "{checks_header}built,at_most,2027\ndeck,at_least,5"
+  expect run_nbi(records.join("\n"), layout_table, checks) == CommandResult {
     exit_code: 1,
     stdout: headings + """
       1,06,0001,1,02,4,7,7,N,2965,12.00,35.5,deck;built
@@ -182,11 +178,13 @@ test "years and ratings are compared, and a rating that fits isn't a mismatch" w
 }
 
 test "neither a code nor a limit is rounded" with scenarios {
-  ran = run_checks("{header}state,one_of,6;08\nlength,at_most,35.49999999999999999999", [
+  checks = "{checks_header}state,one_of,6;08\nlength,at_most,35.49999999999999999999"
+  records: List<Text> = [
     "060001102777N196512000354",
     "080002102777N196512000355",
     "  0003102777N196512000354",
-  ])
+  ]
+  ran = run_nbi(records.join("\n"), layout_table, checks)
   expect ran.exit_code == 1 and ran.stdout == headings + """
     1,06,0001,1,02,7,7,7,N,1965,12.00,35.4,state
     2,08,0002,1,02,7,7,7,N,1965,12.00,35.5,length
@@ -205,7 +203,7 @@ test "other text on either side fails, unless the other side has no value" with 
     ("built,at_least,cul", "0 failed, 0 passed, 1 skipped"),
     ("length,at_least,built", "0 failed, 0 passed, 1 skipped"),
   )
-  ran = run_checks(header + row, ["060001102777N{built}1200    "])
+  ran = run_nbi("060001102777N{built}1200    ", layout_table, checks_header + row)
   expect ran.stderr.contains("check 1: {counts}\n")
 }
 
@@ -218,7 +216,8 @@ test "a duplicate names the first record like it, which is never a malformed lin
     "060012202    196512000355",
     "060012102777N197012000355",
   ]
-  expect run_checks("{header}id,unique,state;rec", records) == CommandResult {
+  checks = "{checks_header}id,unique,state;rec"
+  expect run_nbi(records.join("\n"), layout_table, checks) == CommandResult {
     exit_code: 1,
     stdout: headings + """
       2,06,0012,1,02,7,7,7,N,1965,12.00,35.5,
@@ -240,7 +239,9 @@ test "a duplicate names the first record like it, which is never a malformed lin
 
 test "a duplicate's cells don't run together, and a blank equals only a blank" with scenarios {
   starts = ["3 12  ", "231   ", "06    ", "06    ", "  0007", "000007", "  0007"]
-  ran = run_checks("{header}id,unique,state", starts.map(start => "{start}102777N196512000355"))
+  records = starts.map(start => "{start}102777N196512000355")
+  checks = "{checks_header}id,unique,state"
+  ran = run_nbi(records.join("\n"), layout_table, checks)
   expect ran.exit_code == 1 and ran.stdout == headings + """
     1,3,12,1,02,7,7,7,N,1965,12.00,35.5,
     2,23,1,1,02,7,7,7,N,1965,12.00,35.5,
@@ -255,12 +256,14 @@ test "a duplicate's cells don't run together, and a blank equals only a blank" w
 }
 
 test "each check remembers just the records that it didn't skip" with scenarios {
-  ran = run_checks("field,test,value,when\nid,unique,length,rec=1\nid,unique,,", [
+  checks = "{when_header}id,unique,length,rec=1\nid,unique,,"
+  records: List<Text> = [
     "060001202777N19651200    ",
     "060001102777N1965120003O5",
     "060001102777N19651200    ",
     "060001102777N19651200    ",
-  ])
+  ]
+  ran = run_nbi(records.join("\n"), layout_table, checks)
   expect ran.stderr.lines().filter_map(line => line.cut_text("; it was ").1) == [
     "first on line 1 (check 2)",
     "first on line 1 (check 2)",
@@ -273,7 +276,8 @@ test "each check remembers just the records that it didn't skip" with scenarios 
 test "a file that passes a check of every kind exits with 0" with scenarios {
   rows =
     "id,required,\nid,unique,state;rec\nbuilt,at_least,1800\nspan,at_most,length\nrec,one_of,1; 2"
-  ran = run_checks(header + rows, ["060001102777N196512000355", "060002119NNN6180012000355"])
+  records = ["060001102777N196512000355", "060002119NNN6180012000355"]
+  ran = run_nbi(records.join("\n"), layout_table, checks_header + rows)
   expect ran.exit_code == 0 and ran.stdout == headings + """
     1,06,0001,1,02,7,7,7,N,1965,12.00,35.5,
     2,06,0002,1,19,N,N,N,6,1800,12.00,35.5,
