@@ -1,78 +1,42 @@
 // These tests run the real main on a simulated machine.
-import server/scenarios { CommandResult, run_command, start_command, write_file }
-
-// Returns a record that's blank but for these values, each at its column.
-fn record_with(values: [(Int, Str)]) -> Text {
-  var text = ""
-  for (column, value) in values { text = text.pad_end(column - 1) + value }
-  text.pad_end(432)
-}
-
-fn structure(design: Str, ratings: Str) -> Text {
-  record_with([
-    (1, "014"),
-    (4, "000000000012345"),
-    (19, "1"),
-    (30, "003"),
-    (38, `CAÑO "A", EAST`),
-    (130, "35271855081055065"),
-    (203, design),
-    (223, "000355"),
-    (259, ratings),
-  ])
-}
-
-fn with_tool(scene: fn()) {
-  scenarios.run(main, autostart: false, files: [("in", structure("02", "7658N"))], scene)
-}
-
-// Reads one column of the CSV back.
-fn column(output: Str, heading: Str) -> List<Text> {
-  var cells = List<Text>(), rows = csv.named_reader(output, ',') catch _ { panic("bad header") }
-  while (rows.next() catch _ { panic("bad row") }) {
-    cells.push(rows.get(heading) else panic("no such heading"))
-  }
-
-  cells
+import server/scenarios { CommandResult, start_command }
+import ./end_to_end/helpers {
+  checks_header, column, good_file, good_record, guide_length, id_table, layout_header, record_with,
+  run_nbi, structure, with_machine,
 }
 
 test "a good record converts with nothing to report" with scenarios {
-  with_tool(() => {
-    ran = run_command("in")
-    expect ran.exit_code == 0
-      and ran.stderr == "1 line read: 1 converted (0 suspect), 0 malformed\n"
-    for (heading, cell) in [
-      ("line", "1"),
-      ("state_code", "014"),
-      ("structure_number", "000000000012345"),
-      ("county_code", "003"),
-      ("features_intersected", `CAÑO "A", EAST`),
-      ("latitude_seconds", "18.55"),
-      ("longitude_degrees", "81"),
-      ("structure_length_m", "35.5"),
-      ("deck_width_m", ""),
-      ("suspect_fields", ""),
-    ] {
-      expect column(ran.stdout, heading) == [cell]
-    }
+  ran = run_nbi(arguments: "in", files: [good_file])
+  expect ran.exit_code == 0 and ran.stderr == "1 line read: 1 converted (0 suspect), 0 malformed\n"
+  for (heading, cell) in [
+    ("line", "1"),
+    ("state_code", "014"),
+    ("structure_number", "000000000012345"),
+    ("county_code", "003"),
+    ("features_intersected", `CAÑO "A", EAST`),
+    ("latitude_seconds", "18.55"),
+    ("longitude_degrees", "81"),
+    ("structure_length_m", "35.5"),
+    ("deck_width_m", ""),
+    ("suspect_fields", ""),
+  ] {
+    expect column(ran.stdout, heading) == [cell]
+  }
 
-    expect run_command("-", input: "\u{feff}{structure("02", "7658N")}\r\n") == ran
-  })
+  expect run_nbi("\u{feff}{good_record}\r\n", arguments: "-") == ran
 }
 
 test "each mismatch is reported with its record and field, past a malformed line" with scenarios {
-  with_tool(() => {
-    ran = run_command("", input: "oops\n{structure("19", "7NN8N")}\n")
-    expect ran.exit_code == 1
-    expect column(ran.stdout, "suspect_fields") == ["deck_rating;culvert_rating"]
-    expect ran.stderr == """
-      line 1: malformed, not converted: it has 4 columns, but a record has 432
-      line 2, structure "000000000012345": deck_rating (item 58, column 259) is "7", but a culvert should have N
-      line 2, structure "000000000012345": culvert_rating (item 62, column 263) is "N", but a culvert should have a rating from 0 to 9
-      2 lines read: 1 converted (1 suspect), 1 malformed
+  ran = run_nbi("oops\n{structure("19", "7NN8N")}\n")
+  expect ran.exit_code == 1
+  expect column(ran.stdout, "suspect_fields") == ["deck_rating;culvert_rating"]
+  expect ran.stderr == """
+    line 1: malformed, not converted: it has 4 columns, but a record has 432
+    line 2, structure "000000000012345": deck_rating (item 58, column 259) is "7", but a culvert should have N
+    line 2, structure "000000000012345": culvert_rating (item 62, column 263) is "N", but a culvert should have a rating from 0 to 9
+    2 lines read: 1 converted (1 suspect), 1 malformed
 
-      """
-  })
+    """
 }
 
 table Mark       | text: Str {
@@ -89,8 +53,8 @@ test "a file's rows and findings match a model of the spec" (samples: List<Sampl
   var input = "", rows = List<Text>(), reported = List<Text>()
   for index, sample in samples {
     match sample {
-      :cut_short(length) => input += structure("02", "7658N").first_chars(length)
-      :run_together => input += structure("02", "7658N").repeat(2)
+      :cut_short(length) => input += good_record.first_chars(length)
+      :run_together => input += good_record.repeat(2)
       :whole(is_culvert, marks) => {
         ratings = "{marks[0].text}{marks[1].text}{marks[2].text}N{marks[3].text}"
         input += structure(if is_culvert { "19" } else { "02" }, ratings)
@@ -116,107 +80,87 @@ test "a file's rows and findings match a model of the spec" (samples: List<Sampl
 
   if rows.is_empty() and not samples.is_empty() { reported.push("note: if this file's records") }
 
-  with_tool(() => {
-    ran = run_command("", input: input)
-    expect ran.exit_code == if reported.is_empty() { 0 } else { 1 }
-    expect column(ran.stdout, "line") == rows
-    expect column(ran.stdout, "structure_length_m").all(cell => cell == "35.5")
-    lines = ran.stderr.lines()
-    expect lines.size == reported.size + 1
-    for at, start in reported { expect lines[at].starts_with(start) }
-  })
+  ran = run_nbi(input)
+  expect ran.exit_code == if reported.is_empty() { 0 } else { 1 }
+  expect column(ran.stdout, "line") == rows
+  expect column(ran.stdout, "structure_length_m").all(cell => cell == "35.5")
+  lines = ran.stderr.lines()
+  expect lines.size == reported.size + 1
+  for at, start in reported { expect lines[at].starts_with(start) }
 }
 
 test "damage to one line leaves the next alone" (position: u16, junk: List<u8>) with scenarios {
-  good = structure("02", "7658N")
-  var damaged = copy good.bytes
+  var damaged = copy good_record.bytes
   for at, byte in junk { damaged[(Int(position) + at) % damaged.size] = byte }
-  with_tool(() => {
-    ran = run_command("", input: concat([damaged, "\n", good]))
-    alone = run_command("in").stdout.lines()[1].trim_prefix("1,") + "\n"
-    line_number = damaged.count(byte => byte == '\n') + 2
-    expect ran.stdout.ends_with("\n{line_number},{alone}")
-    expect not ran.stderr.contains("line {line_number},")
-  })
+  ran = run_nbi(concat([damaged, "\n", good_record]))
+  alone = run_nbi(good_record).stdout.lines()[1].trim_prefix("1,") + "\n"
+  line_number = damaged.count(byte => byte == '\n') + 2
+  expect ran.stdout.ends_with("\n{line_number},{alone}")
+  expect not ran.stderr.contains("line {line_number},")
 }
 
 test "a stray CR or end-of-file mark doesn't end a line or the file" with scenarios {
-  (good, stray) = (structure("02", "7658N"), each("\r", "\u{1a}", "\u{0}", "\u{85}"))
-  with_tool(() => {
-    ran = run_command(
-      "",
-      input: "{good}{stray}{good}\n{good.replace("EAST", "E{stray}ST")}\n{good}",
-    )
-    expect column(ran.stdout, "line") == ["2", "3"]
-    expect column(ran.stdout, "suspect_fields") == ["features_intersected", ""]
-    expect ran.stderr.starts_with("line 1: malformed, not converted: it has 865 columns")
-  })
+  stray = each("\r", "\u{1a}", "\u{0}", "\u{85}")
+  in_a_field = good_record.replace("EAST", "E{stray}ST")
+  ran = run_nbi("{good_record}{stray}{good_record}\n{in_a_field}\n{good_record}")
+  expect column(ran.stdout, "line") == ["2", "3"]
+  expect column(ran.stdout, "suspect_fields") == ["features_intersected", ""]
+  expect ran.stderr.starts_with("line 1: malformed, not converted: it has 865 columns")
 }
 
 test "files that start with a byte-order mark can be joined" with scenarios {
-  file = "\u{feff}{structure("02", "7658N")}\r\n"
-  with_tool(() => {
-    ran = run_command("", input: file + file)
-    expect ran.stderr == "2 lines read: 2 converted (0 suspect), 0 malformed\n"
-    expect column(ran.stdout, "state_code") == ["014", "014"]
-  })
+  file = "\u{feff}{good_record}\r\n"
+  ran = run_nbi(file + file)
+  expect ran.stderr == "2 lines read: 2 converted (0 suspect), 0 malformed\n"
+  expect column(ran.stdout, "state_code") == ["014", "014"]
 }
 
 test "an empty file has only headings, and a missing one has no output" with scenarios {
-  with_tool(() => {
-    ran = run_command("")
-    expect ran.exit_code == 0 and ran.stdout.lines().size == 1
-    expect run_command("x")
-      == CommandResult { exit_code: 2, stderr: "nbi: \"x\": no such file or folder\n" }
-    expect run_command("--help").stdout.contains("usage")
-  })
+  ran = run_nbi()
+  expect ran.exit_code == 0 and ran.stdout.lines().size == 1
+  expect run_nbi(arguments: "x")
+    == CommandResult { exit_code: 2, stderr: "nbi: \"x\": no such file or folder\n" }
+  expect run_nbi(arguments: "--help").stdout.contains("usage")
 }
 
 test "a reader that goes away ends the tool with 141" with scenarios {
-  with_tool(() => {
+  with_machine([good_file], () => {
     process = start_command("in")
     process.close_output()
     expect process.wait_for_exit(1m) == 141
   })
 }
 
-const table_header = "item,heading,start,end,decimals\n"
-
 test "the user's table sets the columns and decimals, and the checks follow it" with scenarios {
-  with_tool(() => {
-    ratings = "62,cul,1,1,\n60,sub,2,2,\n59,sup,3,3,\n58,deck,4,4,\n"
-    write_file("table", "{table_header}{ratings}43,type,5,7,0\n8,id,8,10,0\n,depth,11,14,3\n")
-    expect run_command("--layout table", input: "7NNN1190070250\n7NN5019008    \n")
-      == CommandResult {
-        exit_code: 1,
-        stdout: """
-          line,cul,sub,sup,deck,type,id,depth,suspect_fields
-          1,7,N,N,N,119,007,0.250,
-          2,7,N,N,5,019,008,,deck
+  ratings = "62,cul,1,1,\n60,sub,2,2,\n59,sup,3,3,\n58,deck,4,4,\n"
+  layout_table = "{layout_header}{ratings}43,type,5,7,0\n8,id,8,10,0\n,depth,11,14,3\n"
+  expect run_nbi("7NNN1190070250\n7NN5019008    \n", layout_table) == CommandResult {
+    exit_code: 1,
+    stdout: """
+      line,cul,sub,sup,deck,type,id,depth,suspect_fields
+      1,7,N,N,N,119,007,0.250,
+      2,7,N,N,5,019,008,,deck
 
-          """,
-        stderr: """
-          line 2, structure "008": deck (item 58, column 4) is "5", but a culvert should have N
-          2 lines read: 2 converted (1 suspect), 0 malformed
+      """,
+    stderr: """
+      line 2, structure "008": deck (item 58, column 4) is "5", but a culvert should have N
+      2 lines read: 2 converted (1 suspect), 0 malformed
 
-          """,
-      }
-  })
+      """,
+  }
 }
 
 test "a table may pick a few fields, and the report says what went unchecked" with scenarios {
-  with_tool(() => {
-    write_file("table", "{table_header}49,length,223,228,1\n58,deck,259,259,\n")
-    expect run_command("in --layout table") == CommandResult {
-      exit_code: 1,
-      stdout: "line,length,deck,suspect_fields\n1,35.5,7,\n",
-      stderr: """
-        note: ratings weren't fully checked, as the layout lacks item 43B, 59, 60, 62
-        1 line read: 1 converted (0 suspect), 0 malformed
+  layout_table = "{layout_header}49,length,223,228,1\n58,deck,259,259,\n"
+  expect run_nbi(good_record, layout_table) == CommandResult {
+    exit_code: 1,
+    stdout: "line,length,deck,suspect_fields\n1,35.5,7,\n",
+    stderr: """
+      note: ratings weren't fully checked, as the layout lacks item 43B, 59, 60, 62
+      1 line read: 1 converted (0 suspect), 0 malformed
 
-        """,
-    }
-  })
+      """,
+  }
 }
 
 const named_table = """
@@ -233,40 +177,34 @@ const named_table = """
 const named_headings = "line,id,type,deck,sup,sub,cul,name,suspect_fields\n"
 
 test "a slip in the type's item doesn't let a culvert's ratings pass unchecked" with scenarios {
-  with_tool(() => {
-    write_file("table", named_table.replace("43B", "43 B"))
-    expect run_command("--layout table", input: "000119777NONEIL   \n") == CommandResult {
-      exit_code: 1,
-      stdout: "{named_headings}1,0001,19,7,7,7,N,ONEIL,\n",
-      stderr: """
-        note: ratings weren't fully checked, as the layout lacks item 43B
-        1 line read: 1 converted (0 suspect), 0 malformed
+  layout_table = named_table.replace("43B", "43 B")
+  expect run_nbi("000119777NONEIL   \n", layout_table) == CommandResult {
+    exit_code: 1,
+    stdout: "{named_headings}1,0001,19,7,7,7,N,ONEIL,\n",
+    stderr: """
+      note: ratings weren't fully checked, as the layout lacks item 43B
+      1 line read: 1 converted (0 suspect), 0 malformed
 
-        """,
-    }
-  })
+      """,
+  }
 }
 
 test "ratings that share a column stop the run before any output" with scenarios {
-  with_tool(() => {
-    ratings = "58,deck,7,7,\n59,sup,7,7,\n60,sub,9,9,\n62,cul,10,10,\n"
-    write_file("table", "{table_header}8,id,1,4,\n43B,type,5,6,\n{ratings}")
-    expect run_command("--layout table", input: "0001027N7N\n") == CommandResult {
-      exit_code: 2,
-      stderr: "nbi: can't use the layout: item 59 shares a column with item 58, on line 5\n",
-    }
-  })
+  ratings = "58,deck,7,7,\n59,sup,7,7,\n60,sub,9,9,\n62,cul,10,10,\n"
+  layout_table = "{id_table}43B,type,5,6,\n{ratings}"
+  expect run_nbi("0001027N7N\n", layout_table) == CommandResult {
+    exit_code: 2,
+    stderr: "nbi: can't use the layout: item 59 shares a column with item 58, on line 5\n",
+  }
 }
 
 test "item 43B may overlap item 43, and a field of no item may overlap ratings" with scenarios {
-  with_tool(() => {
-    ratings = "58,deck,4,4,\n59,sup,5,5,\n60,sub,6,6,\n62,cul,7,7,\n"
-    write_file("table", "{table_header}43,whole,1,3,\n43B,type,2,3,\n{ratings},ratings,4,7,\n")
-    expect run_command("--layout table", input: "302765N\n") == CommandResult {
-      stdout: "line,whole,type,deck,sup,sub,cul,ratings,suspect_fields\n1,302,02,7,6,5,N,765N,\n",
-      stderr: "1 line read: 1 converted (0 suspect), 0 malformed\n",
-    }
-  })
+  ratings = "58,deck,4,4,\n59,sup,5,5,\n60,sub,6,6,\n62,cul,7,7,\n"
+  layout_table = "{layout_header}43,whole,1,3,\n43B,type,2,3,\n{ratings},ratings,4,7,\n"
+  expect run_nbi("302765N\n", layout_table) == CommandResult {
+    stdout: "line,whole,type,deck,sup,sub,cul,ratings,suspect_fields\n1,302,02,7,6,5,N,765N,\n",
+    stderr: "1 line read: 1 converted (0 suspect), 0 malformed\n",
+  }
 }
 
 test "a table with only some of the ratings fails, even on an empty file" with scenarios {
@@ -279,27 +217,21 @@ test "a table with only some of the ratings fails, even on an empty file" with s
     ),
     ("62,cul,5,5,\n", "", "line,id,cul,suspect_fields\n", "43B, 58, 59, 60"),
   )
-  with_tool(() => {
-    write_file("table", "{table_header}8,id,1,4,\n{rows}")
-    ran = run_command("--layout table", input: input)
-    expect ran.exit_code == 1 and ran.stdout == output
-    expect ran.stderr.contains("the layout lacks item {lacking}\n")
-  })
+  ran = run_nbi(input, id_table + rows)
+  expect ran.exit_code == 1 and ran.stdout == output
+  expect ran.stderr.contains("the layout lacks item {lacking}\n")
 }
 
 test "a table with none of the four ratings only converts, and passes with a note" with scenarios {
-  with_tool(() => {
-    rows = "8,id,1,4,\n43B,type,5,6,\n,deck,7,7,\n61,channel,8,8,\n49,length_m,9,14,1\n"
-    write_file("table", table_header + rows)
-    expect run_command("--layout table", input: "00011978000355\n") == CommandResult {
-      stdout: "line,id,type,deck,channel,length_m,suspect_fields\n1,0001,19,7,8,35.5,\n",
-      stderr: """
-        note: ratings weren't fully checked, as the layout lacks item 58, 59, 60, 62
-        1 line read: 1 converted (0 suspect), 0 malformed
+  rows = "8,id,1,4,\n43B,type,5,6,\n,deck,7,7,\n61,channel,8,8,\n49,length_m,9,14,1\n"
+  expect run_nbi("00011978000355\n", layout_header + rows) == CommandResult {
+    stdout: "line,id,type,deck,channel,length_m,suspect_fields\n1,0001,19,7,8,35.5,\n",
+    stderr: """
+      note: ratings weren't fully checked, as the layout lacks item 58, 59, 60, 62
+      1 line read: 1 converted (0 suspect), 0 malformed
 
-        """,
-    }
-  })
+      """,
+  }
 }
 
 test "a name from a Windows file keeps its quotes and dashes" with scenarios {
@@ -307,129 +239,104 @@ test "a name from a Windows file keeps its quotes and dashes" with scenarios {
     (concat(["O", [0x92], "NEIL  "]), "O’NEIL"),
     (concat([[0x93], "A", [0x96, 0xd1, 0x94, 0x80], "  "]), "“A–Ñ”€"),
   )
-  with_tool(() => {
-    write_file("table", named_table)
-    expect run_command("--layout table", input: concat(["000102777N", written])) == CommandResult {
-      stdout: "{named_headings}1,0001,02,7,7,7,N,{name},\n",
-      stderr: "1 line read: 1 converted (0 suspect), 0 malformed\n",
-    }
-  })
+  expect run_nbi(concat(["000102777N", written]), named_table) == CommandResult {
+    stdout: "{named_headings}1,0001,02,7,7,7,N,{name},\n",
+    stderr: "1 line read: 1 converted (0 suspect), 0 malformed\n",
+  }
 }
 
 test "an unassigned Windows byte is a control character, as U+0092 is in UTF-8" with scenarios {
   stray = each([0x81], [0x8d], [0x8f], [0x90], [0x9d], copy "\u{92}".bytes)
-  with_tool(() => {
-    write_file("table", named_table)
-    input = concat(["000102777NO’NEIL  \n000202777NO", stray, "NEIL  \n"])
-    ran = run_command("--layout table", input: input)
-    expect ran.exit_code == 1 and ran.stderr.contains("shouldn't have control characters")
-    expect ran.stdout == "{named_headings}1,0001,02,7,7,7,N,O’NEIL,\n2,0002,02,7,7,7,N,,name\n"
-  })
+  input = concat(["000102777NO’NEIL  \n000202777NO", stray, "NEIL  \n"])
+  ran = run_nbi(input, named_table)
+  expect ran.exit_code == 1 and ran.stderr.contains("shouldn't have control characters")
+  expect ran.stdout == "{named_headings}1,0001,02,7,7,7,N,O’NEIL,\n2,0002,02,7,7,7,N,,name\n"
 }
 
 test "a file that holds only a byte-order mark is empty" with scenarios {
-  with_tool(() => {
-    write_file("table", named_table)
-    write_file("empty", "\u{feff}")
-    expect run_command("--layout table empty") == CommandResult {
+  expect run_nbi(layout: named_table, arguments: "empty", files: [("empty", "\u{feff}")])
+    == CommandResult {
       stdout: named_headings,
       stderr: "0 lines read: 0 converted (0 suspect), 0 malformed\n",
     }
-  })
 }
 
 test "empty files with a byte-order mark can be joined to others" with scenarios {
   empty = "\u{feff}"
   (ash, elk) = ("\u{feff}000102777NASH RUN \r\n", "\u{feff}000219NNN6ELK RUN \r\n")
-  with_tool(() => {
-    write_file("table", named_table)
-    expect run_command("--layout table", input: concat([ash, empty, empty, elk, empty, empty]))
-      == CommandResult {
-        stdout: "{named_headings}1,0001,02,7,7,7,N,ASH RUN,\n2,0002,19,N,N,N,6,ELK RUN,\n",
-        stderr: "2 lines read: 2 converted (0 suspect), 0 malformed\n",
-      }
-  })
+  expect run_nbi(concat([ash, empty, empty, elk, empty, empty]), named_table) == CommandResult {
+    stdout: "{named_headings}1,0001,02,7,7,7,N,ASH RUN,\n2,0002,19,N,N,N,6,ELK RUN,\n",
+    stderr: "2 lines read: 2 converted (0 suspect), 0 malformed\n",
+  }
 }
 
 test "byte-order marks before a line end are an empty line, which is malformed" with scenarios {
-  with_tool(() => {
-    write_file("table", named_table)
-    input = "000102777NASH RUN \n\u{feff}\u{feff}\n000219NNN6ELK RUN \n"
-    expect run_command("--layout table", input: input) == CommandResult {
-      exit_code: 1,
-      stdout: "{named_headings}1,0001,02,7,7,7,N,ASH RUN,\n3,0002,19,N,N,N,6,ELK RUN,\n",
-      stderr: """
-        line 2: malformed, not converted: it has 0 columns, but a record has 18 or 432
-        3 lines read: 2 converted (0 suspect), 1 malformed
+  input = "000102777NASH RUN \n\u{feff}\u{feff}\n000219NNN6ELK RUN \n"
+  expect run_nbi(input, named_table) == CommandResult {
+    exit_code: 1,
+    stdout: "{named_headings}1,0001,02,7,7,7,N,ASH RUN,\n3,0002,19,N,N,N,6,ELK RUN,\n",
+    stderr: """
+      line 2: malformed, not converted: it has 0 columns, but a record has 18 or 432
+      3 lines read: 2 converted (0 suspect), 1 malformed
 
-        """,
-    }
-  })
+      """,
+  }
 }
 
 test "a damaged line doesn't pass for a record of the table's other length" with scenarios {
-  good = structure("02", "7658N")
-  half = good.first_chars(216)
+  half = good_record.first_chars(216)
+  shifted = good_record.replace("000355", "00355")
   (last_column, whole, damaged) = each(
-    (216, half, half + half),                      // Two records have run together.
-    (431, good, good.replace("000355", "00355")),  // A record has lost a character, and shifted.
+    (216, half, half + half),     // Two records have run together.
+    (431, good_record, shifted),  // A record has lost a character, and shifted.
   )
-  with_tool(() => {
-    write_file("table", "{table_header}8,id,4,18,\n,rest,{last_column},{last_column},\n")
-    input = "{whole}\n{damaged}\n{whole}\n"
-    ran = run_command("--layout table", input: input)
-    expect ran.exit_code == 1 and ran.stderr.contains("line 2")
+  layout_table = "{layout_header}8,id,4,18,\n,rest,{last_column},{last_column},\n"
+  input = "{whole}\n{damaged}\n{whole}\n"
+  ran = run_nbi(input, layout_table)
+  expect ran.exit_code == 1 and ran.stderr.contains("line 2")
 
-    // The report's advice sorts it out.
-    again = run_command("--layout table --record-length {whole.char_count()}", input: input)
-    expect column(again.stdout, "line") == ["1", "3"]
-    expect again.stderr.starts_with("line 2: malformed")
-  })
+  // The report's advice sorts it out.
+  again = run_nbi(input, layout_table, arguments: "--record-length {whole.char_count()}")
+  expect column(again.stdout, "line") == ["1", "3"]
+  expect again.stderr.starts_with("line 2: malformed")
 }
 
 test "a damaged line doesn't make a good one a duplicate" with scenarios {
-  (cut, whole) = ("0001", "0001".pad_end(432, '7'))
-  with_tool(() => {
-    write_file("t.csv", "{table_header}8,id,1,4,\n")
-    write_file("c.csv", "field,test,value\nid,unique,\n")
-    pair = run_command("--layout t.csv --checks c.csv", input: "{cut}\n{whole}\n")
-    expect pair.stdout == "line,id,suspect_fields\n1,0001,\n2,0001,\n"
-    expect pair.exit_code == 1 and pair.stderr.starts_with("mixed lengths: ")
+  (cut, whole) = ("0001", "0001".pad_end(guide_length, '7'))
+  checks_table = "{checks_header}id,unique,\n"
+  pair = run_nbi("{cut}\n{whole}\n", id_table, checks_table)
+  expect pair.stdout == "line,id,suspect_fields\n1,0001,\n2,0001,\n"
+  expect pair.exit_code == 1 and pair.stderr.starts_with("mixed lengths: ")
 
-    // Each length still has its own duplicates, and it's in columns, not bytes.
-    again = each(whole, whole.replace("7", "é"))
-    ran = run_command("--layout t.csv --checks c.csv", input: "{cut}\n{whole}\n{again}\n{cut}\n")
-    expect ran == CommandResult {
-      exit_code: 1,
-      stdout: "line,id,suspect_fields\n1,0001,\n2,0001,\n3,0001,id\n4,0001,id\n",
-      stderr: """
-        line 3, structure "0001": id (item 8, columns 1-4) is "0001", but it should be unique; it was first on line 2 (check 1)
-        line 4, structure "0001": id (item 8, columns 1-4) is "0001", but it should be unique; it was first on line 1 (check 1)
-        mixed lengths: line 1 has 4 columns and line 2 has 432, so a malformed line was converted; give the right --record-length
-        note: ratings weren't fully checked, as the layout lacks item 43B, 58, 59, 60, 62
-        check 1: 2 failed, 2 passed, 0 skipped
-        4 lines read: 4 converted (2 suspect), 0 malformed
+  // Each length still has its own duplicates, and it's in columns, not bytes.
+  again = each(whole, whole.replace("7", "é"))
+  ran = run_nbi("{cut}\n{whole}\n{again}\n{cut}\n", id_table, checks_table)
+  expect ran == CommandResult {
+    exit_code: 1,
+    stdout: "line,id,suspect_fields\n1,0001,\n2,0001,\n3,0001,id\n4,0001,id\n",
+    stderr: """
+      line 3, structure "0001": id (item 8, columns 1-4) is "0001", but it should be unique; it was first on line 2 (check 1)
+      line 4, structure "0001": id (item 8, columns 1-4) is "0001", but it should be unique; it was first on line 1 (check 1)
+      mixed lengths: line 1 has 4 columns and line 2 has 432, so a malformed line was converted; give the right --record-length
+      note: ratings weren't fully checked, as the layout lacks item 43B, 58, 59, 60, 62
+      check 1: 2 failed, 2 passed, 0 skipped
+      4 lines read: 4 converted (2 suspect), 0 malformed
 
-        """,
-    }
-  })
+      """,
+  }
 }
 
 test "the printed layout is the built-in one" with scenarios {
-  with_tool(() => {
-    write_file("table", run_command("--print-layout").stdout)
-    expect run_command("in --layout table") == run_command("in")
-  })
+  layout_table = run_nbi(arguments: "--print-layout").stdout
+  expect run_nbi(good_record, layout_table) == run_nbi(good_record)
 }
 
 test "a longer record needs its length to be given" with scenarios {
-  with_tool(() => {
-    long = structure("02", "7658N").pad_end(445, '0')
-    refused = run_command("", input: long)
-    expect refused.exit_code == 1 and refused.stderr.contains("give it with --record-length")
-    expect run_command("--record-length 445", input: long) == run_command("in")
-    expect run_command("in --record-length 445").exit_code == 1
-  })
+  long = good_record.pad_end(445, '0')
+  refused = run_nbi(long)
+  expect refused.exit_code == 1 and refused.stderr.contains("give it with --record-length")
+  expect run_nbi(long, arguments: "--record-length 445") == run_nbi(good_record)
+  expect run_nbi(good_record, arguments: "--record-length 445").exit_code == 1
 }
 
 test "a bad table or length stops the run before any output" with scenarios {
@@ -438,11 +345,9 @@ test "a bad table or length stops the run before any output" with scenarios {
     ("--layout x", "\"x\": no such file or folder"),
     ("--record-length 431", "--record-length is 431, but the layout reaches column 432"),
   )
-  with_tool(() => {
-    write_file("table", "{table_header},a,2,1,\n")
-    expect run_command("in {arguments}")
-      == CommandResult { exit_code: 2, stderr: "nbi: {message}\n" }
-  })
+  backwards = "{layout_header},a,2,1,\n"
+  expect run_nbi(arguments: "in {arguments}", files: [good_file, ("table", backwards.bytes)])
+    == CommandResult { exit_code: 2, stderr: "nbi: {message}\n" }
 }
 
 const example_checks: Str = embed "../examples/checks.csv"
@@ -468,82 +373,64 @@ test "the example's checks catch a duplicate, 75 minutes and a span that's too l
     culvert("2", minutes: "75", span: "00120"),
     culvert("3", minutes: "59", span: "00356"),
   ]
-  with_tool(() => {
-    write_file("checks", example_checks)
-    expect run_command("", input: records.join("\n")).exit_code == 0
-    ran = run_command("--checks checks", input: records.join("\n"))
-    expect ran.exit_code == 1 and ran.stderr == """
-      line 2, structure "1": structure_number (item 8, columns 4-18) is "              1", but it should be unique among records with the same state_code, record_type; it was first on line 1 (check 1)
-      line 3, structure "2": latitude_minutes (item 16, columns 132-133) is "75", but it should be a number that's at most 59 (check 2)
-      line 4, structure "3": longest_span_m (item 48, columns 218-222) is "00356", but it should be a number that's at most structure_length_m, which is "35.5"; its cell is 35.6 (check 3)
-      check 1: 1 failed, 3 passed, 0 skipped
-      check 2: 1 failed, 3 passed, 0 skipped
-      check 3: 1 failed, 3 passed, 0 skipped
-      4 lines read: 4 converted (3 suspect), 0 malformed
+  expect run_nbi(records.join("\n")).exit_code == 0
+  ran = run_nbi(records.join("\n"), checks: example_checks)
+  expect ran.exit_code == 1 and ran.stderr == """
+    line 2, structure "1": structure_number (item 8, columns 4-18) is "              1", but it should be unique among records with the same state_code, record_type; it was first on line 1 (check 1)
+    line 3, structure "2": latitude_minutes (item 16, columns 132-133) is "75", but it should be a number that's at most 59 (check 2)
+    line 4, structure "3": longest_span_m (item 48, columns 218-222) is "00356", but it should be a number that's at most structure_length_m, which is "35.5"; its cell is 35.6 (check 3)
+    check 1: 1 failed, 3 passed, 0 skipped
+    check 2: 1 failed, 3 passed, 0 skipped
+    check 3: 1 failed, 3 passed, 0 skipped
+    4 lines read: 4 converted (3 suspect), 0 malformed
 
-      """
-  })
+    """
 }
 
 test "printing the layout reads no table of checks" with scenarios {
-  with_tool(() => {
-    expect run_command("--print-layout --checks missing") == run_command("--print-layout")
-    expect run_command("in --checks missing")
-      == CommandResult { exit_code: 2, stderr: "nbi: \"missing\": no such file or folder\n" }
-  })
+  expect run_nbi(arguments: "--print-layout --checks missing")
+    == run_nbi(arguments: "--print-layout")
+  expect run_nbi(arguments: "in --checks missing", files: [good_file])
+    == CommandResult { exit_code: 2, stderr: "nbi: \"missing\": no such file or folder\n" }
 }
 
 test "a second table of checks doesn't replace the first" with scenarios {
-  with_tool(() => {
-    write_file("t.csv", "{table_header}8,id,1,4,\n")
-    write_file("a.csv", "field,test,value\nid,unique,\n")
-    write_file("b.csv", "field,test,value\nid,required,\n")
-    expect run_command("--layout t.csv --checks a.csv --checks b.csv", input: "0001\n0001\n")
-      == CommandResult { exit_code: 2, stderr: "nbi: --checks was given twice (see --help)\n" }
-  })
+  (first, second) = ("{checks_header}id,unique,\n", "{checks_header}id,required,\n")
+  files = [("a.csv", first.bytes), ("b.csv", second.bytes)]
+  expect run_nbi("0001\n0001\n", id_table, arguments: "--checks a.csv --checks b.csv", files: files)
+    == CommandResult { exit_code: 2, stderr: "nbi: --checks was given twice (see --help)\n" }
 }
 
 test "an option with a value can't be given twice, even with the same value" with scenarios {
   (option, value) = each(("--layout", "t.csv"), ("--checks", "c.csv"), ("--record-length", "432"))
   (first, second) = ("{option}{each(" ", "=")}{value}", "{option}{each(" ", "=")}{value}")
   between = each("in", "--print-layout")
-  with_tool(() => {
-    write_file("t.csv", "{table_header}8,id,1,4,\n")
-    write_file("c.csv", example_checks)
-    expect run_command("{first} {between}").exit_code == 0
-    expect run_command("{first} {between} {second}")
-      == CommandResult { exit_code: 2, stderr: "nbi: {option} was given twice (see --help)\n" }
-  })
+  files = [good_file, ("t.csv", id_table.bytes), ("c.csv", example_checks.bytes)]
+  expect run_nbi(arguments: "{first} {between}", files: files).exit_code == 0
+  expect run_nbi(arguments: "{first} {between} {second}", files: files)
+    == CommandResult { exit_code: 2, stderr: "nbi: {option} was given twice (see --help)\n" }
 }
 
 test "--print-layout may be given twice" with scenarios {
-  with_tool(() => {
-    expect run_command("--print-layout --print-layout") == run_command("--print-layout")
-  })
+  expect run_nbi(arguments: "--print-layout --print-layout") == run_nbi(arguments: "--print-layout")
 }
 
-const numbered_table = "{table_header}48,48,1,3,1\n49,49,4,6,1\n"
+const numbered_table = "{layout_header}48,48,1,3,1\n49,49,4,6,1\n"
 
 test "a limit that's also a heading stops the run before any output" with scenarios {
-  with_tool(() => {
-    write_file("t.csv", numbered_table)
-    write_file("c.csv", "field,test,value\n48,required,\n48,at_most,49\n")
-    expect run_command("--layout t.csv --checks c.csv", input: "300100\n") == CommandResult {
-      exit_code: 2,
-      stderr: """
-        nbi: can't use the checks: "49" is both a number and a heading of the layout (rename the heading, or write 49.0 for the number), on line 3
+  checks_table = "{checks_header}48,required,\n48,at_most,49\n"
+  expect run_nbi("300100\n", numbered_table, checks_table) == CommandResult {
+    exit_code: 2,
+    stderr: """
+      nbi: can't use the checks: "49" is both a number and a heading of the layout (rename the heading, or write 49.0 for the number), on line 3
 
-        """,
-    }
-  })
+      """,
+  }
 }
 
 test "a heading that's a number works everywhere else" with scenarios {
-  with_tool(() => {
-    write_file("t.csv", numbered_table)
-    write_file("c.csv", "field,test,value\n48,at_most,49.0\n48,unique,49\n49,at_least,6\n")
-    ran = run_command("--layout t.csv --checks c.csv", input: "300100\n600900\n300900\n")
-    expect ran.exit_code == 1 and ran.stderr.contains("check 1: 1 failed, 2 passed, 0 skipped")
-    expect ran.stdout == "line,48,49,suspect_fields\n1,30.0,10.0,\n2,60.0,90.0,48\n3,30.0,90.0,\n"
-  })
+  checks_table = "{checks_header}48,at_most,49.0\n48,unique,49\n49,at_least,6\n"
+  ran = run_nbi("300100\n600900\n300900\n", numbered_table, checks_table)
+  expect ran.exit_code == 1 and ran.stderr.contains("check 1: 1 failed, 2 passed, 0 skipped")
+  expect ran.stdout == "line,48,49,suspect_fields\n1,30.0,10.0,\n2,60.0,90.0,48\n3,30.0,90.0,\n"
 }

@@ -1,10 +1,16 @@
 // What the tests in this folder share. They run the real main on a simulated machine, and each file
 // has one subject.
+import csv
 import server/scenarios { CommandResult, run_command }
 import ../main
 
+pub const guide_length = 432  // the columns in one of the guide's records
+
+pub const layout_header = "item,heading,start,end,decimals\n"
 pub const checks_header = "field,test,value\n"
 pub const when_header = "field,test,value,when\n"
+
+pub const id_table = "{layout_header}8,id,1,4,\n"
 
 // Runs `scene` on a new machine that has the program and these files.
 pub fn with_machine(files: [(Str, [u8])], scene: fn()) {
@@ -33,4 +39,41 @@ pub fn run_nbi(
 
   with_machine(saved, () => { ran = run_command(command.trim(), input: input) })
   ran
+}
+
+// Returns a record that's blank but for these values, each at its column.
+pub fn record_with(values: [(Int, Str)]) -> Text {
+  var text = ""
+  for (column, value) in values { text = text.pad_end(column - 1) + value }
+  text.pad_end(guide_length)
+}
+
+// Returns a record for the built-in table, with this type and these ratings in items 58 to 62.
+pub fn structure(design: Str, ratings: Str) -> Text {
+  record_with([
+    (1, "014"),
+    (4, "000000000012345"),
+    (19, "1"),
+    (30, "003"),
+    (38, `CAÑO "A", EAST`),
+    (130, "35271855081055065"),
+    (203, design),
+    (223, "000355"),
+    (259, ratings),
+  ])
+}
+
+pub const good_record = structure("02", "7658N")
+
+// A file that holds that record, for a command that names `in`.
+pub const good_file: (Str, [u8]) = ("in", good_record.bytes)
+
+// Reads one column of the CSV back.
+pub fn column(output: Str, heading: Str) -> List<Text> {
+  var cells = List<Text>(), rows = csv.named_reader(output, ',') catch _ { panic("bad header") }
+  while (rows.next() catch _ { panic("bad row") }) {
+    cells.push(rows.get(heading) else panic("no such heading"))
+  }
+
+  cells
 }
