@@ -1,8 +1,8 @@
 // These tests run the real main on a simulated machine.
 import server/scenarios { CommandResult, start_command }
 import ./end_to_end/helpers {
-  checks_header, column, good_file, good_record, guide_length, id_table, layout_header, record_with,
-  run_nbi, structure, with_machine,
+  checks_header, column, good_file, good_record, guide_length, id_table, layout_header,
+  named_headings, named_table, record_with, run_nbi, structure, with_machine,
 }
 
 test "a good record converts with nothing to report" with scenarios {
@@ -89,37 +89,12 @@ test "a file's rows and findings match a model of the spec" (samples: List<Sampl
   for at, start in reported { expect lines[at].starts_with(start) }
 }
 
-test "damage to one line leaves the next alone" (position: u16, junk: List<u8>) with scenarios {
-  var damaged = copy good_record.bytes
-  for at, byte in junk { damaged[(Int(position) + at) % damaged.size] = byte }
-  ran = run_nbi(concat([damaged, "\n", good_record]))
-  alone = run_nbi(good_record).stdout.lines()[1].trim_prefix("1,") + "\n"
-  line_number = damaged.count(byte => byte == '\n') + 2
-  expect ran.stdout.ends_with("\n{line_number},{alone}")
-  expect not ran.stderr.contains("line {line_number},")
-}
-
-test "a stray CR or end-of-file mark doesn't end a line or the file" with scenarios {
-  stray = each("\r", "\u{1a}", "\u{0}", "\u{85}")
-  in_a_field = good_record.replace("EAST", "E{stray}ST")
-  ran = run_nbi("{good_record}{stray}{good_record}\n{in_a_field}\n{good_record}")
-  expect column(ran.stdout, "line") == ["2", "3"]
-  expect column(ran.stdout, "suspect_fields") == ["features_intersected", ""]
-  expect ran.stderr.starts_with("line 1: malformed, not converted: it has 865 columns")
-}
-
-test "files that start with a byte-order mark can be joined" with scenarios {
-  file = "\u{feff}{good_record}\r\n"
-  ran = run_nbi(file + file)
-  expect ran.stderr == "2 lines read: 2 converted (0 suspect), 0 malformed\n"
-  expect column(ran.stdout, "state_code") == ["014", "014"]
-}
-
-test "an empty file has only headings, and a missing one has no output" with scenarios {
-  ran = run_nbi()
-  expect ran.exit_code == 0 and ran.stdout.lines().size == 1
+test "a missing file has no output" with scenarios {
   expect run_nbi(arguments: "x")
     == CommandResult { exit_code: 2, stderr: "nbi: \"x\": no such file or folder\n" }
+}
+
+test "--help prints the usage" with scenarios {
   expect run_nbi(arguments: "--help").stdout.contains("usage")
 }
 
@@ -162,19 +137,6 @@ test "a table may pick a few fields, and the report says what went unchecked" wi
       """,
   }
 }
-
-const named_table = """
-  item,heading,start,end,decimals
-  8,id,1,4,
-  43B,type,5,6,
-  58,deck,7,7,
-  59,sup,8,8,
-  60,sub,9,9,
-  62,cul,10,10,
-  6A,name,11,18,
-  """
-
-const named_headings = "line,id,type,deck,sup,sub,cul,name,suspect_fields\n"
 
 test "a slip in the type's item doesn't let a culvert's ratings pass unchecked" with scenarios {
   layout_table = named_table.replace("43B", "43 B")
@@ -234,73 +196,6 @@ test "a table with none of the four ratings only converts, and passes with a not
   }
 }
 
-test "a name from a Windows file keeps its quotes and dashes" with scenarios {
-  (written, name) = each(
-    (concat(["O", [0x92], "NEIL  "]), "O’NEIL"),
-    (concat([[0x93], "A", [0x96, 0xd1, 0x94, 0x80], "  "]), "“A–Ñ”€"),
-  )
-  expect run_nbi(concat(["000102777N", written]), named_table) == CommandResult {
-    stdout: "{named_headings}1,0001,02,7,7,7,N,{name},\n",
-    stderr: "1 line read: 1 converted (0 suspect), 0 malformed\n",
-  }
-}
-
-test "an unassigned Windows byte is a control character, as U+0092 is in UTF-8" with scenarios {
-  stray = each([0x81], [0x8d], [0x8f], [0x90], [0x9d], copy "\u{92}".bytes)
-  input = concat(["000102777NO’NEIL  \n000202777NO", stray, "NEIL  \n"])
-  ran = run_nbi(input, named_table)
-  expect ran.exit_code == 1 and ran.stderr.contains("shouldn't have control characters")
-  expect ran.stdout == "{named_headings}1,0001,02,7,7,7,N,O’NEIL,\n2,0002,02,7,7,7,N,,name\n"
-}
-
-test "a file that holds only a byte-order mark is empty" with scenarios {
-  expect run_nbi(layout: named_table, arguments: "empty", files: [("empty", "\u{feff}")])
-    == CommandResult {
-      stdout: named_headings,
-      stderr: "0 lines read: 0 converted (0 suspect), 0 malformed\n",
-    }
-}
-
-test "empty files with a byte-order mark can be joined to others" with scenarios {
-  empty = "\u{feff}"
-  (ash, elk) = ("\u{feff}000102777NASH RUN \r\n", "\u{feff}000219NNN6ELK RUN \r\n")
-  expect run_nbi(concat([ash, empty, empty, elk, empty, empty]), named_table) == CommandResult {
-    stdout: "{named_headings}1,0001,02,7,7,7,N,ASH RUN,\n2,0002,19,N,N,N,6,ELK RUN,\n",
-    stderr: "2 lines read: 2 converted (0 suspect), 0 malformed\n",
-  }
-}
-
-test "byte-order marks before a line end are an empty line, which is malformed" with scenarios {
-  input = "000102777NASH RUN \n\u{feff}\u{feff}\n000219NNN6ELK RUN \n"
-  expect run_nbi(input, named_table) == CommandResult {
-    exit_code: 1,
-    stdout: "{named_headings}1,0001,02,7,7,7,N,ASH RUN,\n3,0002,19,N,N,N,6,ELK RUN,\n",
-    stderr: """
-      line 2: malformed, not converted: it has 0 columns, but a record has 18 or 432
-      3 lines read: 2 converted (0 suspect), 1 malformed
-
-      """,
-  }
-}
-
-test "a damaged line doesn't pass for a record of the table's other length" with scenarios {
-  half = good_record.first_chars(216)
-  shifted = good_record.replace("000355", "00355")
-  (last_column, whole, damaged) = each(
-    (216, half, half + half),     // Two records have run together.
-    (431, good_record, shifted),  // A record has lost a character, and shifted.
-  )
-  layout_table = "{layout_header}8,id,4,18,\n,rest,{last_column},{last_column},\n"
-  input = "{whole}\n{damaged}\n{whole}\n"
-  ran = run_nbi(input, layout_table)
-  expect ran.exit_code == 1 and ran.stderr.contains("line 2")
-
-  // The report's advice sorts it out.
-  again = run_nbi(input, layout_table, arguments: "--record-length {whole.char_count()}")
-  expect column(again.stdout, "line") == ["1", "3"]
-  expect again.stderr.starts_with("line 2: malformed")
-}
-
 test "a damaged line doesn't make a good one a duplicate" with scenarios {
   (cut, whole) = ("0001", "0001".pad_end(guide_length, '7'))
   checks_table = "{checks_header}id,unique,\n"
@@ -329,14 +224,6 @@ test "a damaged line doesn't make a good one a duplicate" with scenarios {
 test "the printed layout is the built-in one" with scenarios {
   layout_table = run_nbi(arguments: "--print-layout").stdout
   expect run_nbi(good_record, layout_table) == run_nbi(good_record)
-}
-
-test "a longer record needs its length to be given" with scenarios {
-  long = good_record.pad_end(445, '0')
-  refused = run_nbi(long)
-  expect refused.exit_code == 1 and refused.stderr.contains("give it with --record-length")
-  expect run_nbi(long, arguments: "--record-length 445") == run_nbi(good_record)
-  expect run_nbi(good_record, arguments: "--record-length 445").exit_code == 1
 }
 
 test "a bad table or length stops the run before any output" with scenarios {

@@ -12,6 +12,20 @@ pub const when_header = "field,test,value,when\n"
 
 pub const id_table = "{layout_header}8,id,1,4,\n"
 
+// A table with all that the ratings need, and a field of free text.
+pub const named_table = """
+  item,heading,start,end,decimals
+  8,id,1,4,
+  43B,type,5,6,
+  58,deck,7,7,
+  59,sup,8,8,
+  60,sub,9,9,
+  62,cul,10,10,
+  6A,name,11,18,
+  """
+
+pub const named_headings = "line,id,type,deck,sup,sub,cul,name,suspect_fields\n"
+
 // Runs `scene` on a new machine that has the program and these files.
 pub fn with_machine(files: [(Str, [u8])], scene: fn()) {
   scenarios.run(main.main, autostart: false, files: files, scene)

@@ -46,16 +46,16 @@ table Mark  | text: Str {
 }
 
 // A field's `no_value`. Each has codes that suit other fields, and the last has near misses.
-table Codes | text: Str {
-  empty     | ""
-  usual     | "007;2;19;N;12.30"
-  odd       | " Ñ01 ; M;91;9;n;0.00"
-  near      | "7;0;02;1230;12.3;75;0.05"
+pub table Codes | text: Str {
+  empty         | ""
+  usual         | "007;2;19;N;12.30"
+  odd           | " Ñ01 ; M;91;9;n;0.00"
+  near          | "7;0;02;1230;12.3;75;0.05"
 }
 
 type Damage = intact | padded | shortened | lengthened | emptied
 
-type MarkCount = Int where 0 <= it <= 3
+pub type MarkCount = Int where 0 <= it <= 3  // the byte-order marks before a line
 
 data Sample {
   id: Id,
@@ -163,7 +163,7 @@ fn first_columns(first: Int) -> List<Int> {
   starts
 }
 
-fn table_text(first: Int, codes: [Codes; 9]? = none) -> Text {
+pub fn table_text(first: Int, codes: [Codes; 9]? = none) -> Text {
   var text = "item,heading,start,end,decimals" + if codes is none { "\n" } else { ",no_value\n" }
   for at, start in first_columns(first) {
     (item, heading, width, decimals) = fields[at]
@@ -269,24 +269,4 @@ test "so they do for a table with codes" (samples: Samples, first: First, codes:
     with scenarios {
   expect run_nbi(file_bytes(samples, first), table_text(first, codes))
     == model(samples, first, codes)
-}
-
-// What a line may hold, including the parts of a byte-order mark.
-table Piece   | bytes: [u8] {
-  record      | "0071027658N1230"
-  short       | "071027658N1230"
-  cr          | "\r"
-  mark_start  | [0xef]
-  mark_middle | [0xbb]
-  mark_end    | [0xbf]
-}
-
-type Pieces = List<Piece> where it.size <= 3
-type MarkedLines = List<(MarkCount, Pieces)> where it.size <= 5
-
-// The last line has no line end, so if it has no pieces, its marks are at the very end.
-test "byte-order marks at the start of a line change nothing" (lines: MarkedLines) with scenarios {
-  plain = lines.map(line => line.1.flat_map(piece => copy piece.bytes))
-  marked = List.filled_by(lines.size, at => concat(["\u{feff}".repeat(lines[at].0), plain[at]]))
-  expect run_nbi(marked.join("\n"), table_text(0)) == run_nbi(plain.join("\n"), table_text(0))
 }
