@@ -26,6 +26,27 @@ pub const named_table = """
 
 pub const named_headings = "line,id,type,deck,sup,sub,cul,name,suspect_fields\n"
 
+// A table to run checks on. Its two measurements have different decimals.
+pub const bridge_table = """
+  item,heading,start,end,decimals
+  1,state,1,2,
+  8,id,3,6,
+  5A,rec,7,7,
+  43B,type,8,9,
+  58,deck,10,10,
+  59,sup,11,11,
+  60,sub,12,12,
+  62,cul,13,13,
+  27,built,14,17,
+  48,span,18,21,2
+  49,length,22,25,1
+  """
+
+pub const bridge_headings =
+  "line,state,id,rec,type,deck,sup,sub,cul,built,span,length,suspect_fields\n"
+
+pub const example_checks: Str = embed "../../examples/checks.csv"
+
 // Runs `scene` on a new machine that has the program and these files.
 pub fn with_machine(files: [(Str, [u8])], scene: fn()) {
   scenarios.run(main.main, autostart: false, files: files, scene)
