@@ -1,6 +1,7 @@
-// Checks every row of the built-in table, by what it does to a record.
+// Tests the built-in table, mostly by what each of its rows does to a record.
 import ./layout
 import ./line { Line }
+import ./ratings { Component }
 import ./record { Cell }
 
 // A code goes into the CSV as it's written. A measure has what's written, and then what that means.
@@ -144,6 +145,33 @@ test "the built-in table has the sample's items and headings, in order" {
   for at, (item, heading, _) in sample {
     expect (fields[at].item, fields[at].heading) == (item, heading)
   }
+}
+
+test "the built-in table has each column up to 389 once, and then the sufficiency rating" {
+  var covered = List<Int>()
+  for field in layout.guide().fields {
+    for column in field.columns.start..=field.columns.end { covered.push(column) }
+  }
+
+  expect covered == List.filled_by(389, at => at + 1) + [429, 430, 431, 432]
+}
+
+test "the built-in table has the type and the ratings where the guide does" {
+  built_in = layout.guide()
+  expect built_in.design == layout.Columns { start: 203, end: 204 }
+  for at, component in Component.all {
+    rated = built_in.fields.filter(field => field.kind == :rating(component))
+    expect rated.map(field => field.columns.start) == [259 + at]
+  }
+}
+
+test "the built-in table has no codes" {
+  expect layout.guide().fields.all(field => field.no_value.is_empty())
+  expect layout.guide_table.starts_with("item,heading,start,end,decimals,kind\n")
+}
+
+test "a record of the built-in table has 432 columns" {
+  expect layout.guide().record_lengths() == [432]
 }
 
 test "every measure gets its own decimal places, and every code keeps its zeros" {

@@ -101,26 +101,7 @@ test "a table that can't be read is refused" {
   expect refusal(text) == message
 }
 
-test "the built-in table has each column up to 389 once, and then the sufficiency rating" {
-  var covered = List<Int>()
-  for field in guide().fields {
-    for column in field.columns.start..=field.columns.end { covered.push(column) }
-  }
-
-  expect covered == List.filled_by(389, at => at + 1) + [429, 430, 431, 432]
-}
-
-test "the built-in table has the type and the ratings where the guide does" {
-  layout = guide()
-  expect layout.design == Columns { start: 203, end: 204 }
-  for at, component in Component.all {
-    rated = layout.fields.filter(field => field.kind == :rating(component))
-    expect rated.map(field => field.columns.start) == [259 + at]
-  }
-}
-
 test "a record ends where its table does, or where the guide's does" {
-  expect guide().record_lengths() == [432]
   expect parse("{header},a,5,9,,\n,b,1,2,,").record_lengths() == [9, 432]
   expect parse("{header},a,436,445,,").record_lengths() == [445]
 }
@@ -141,9 +122,4 @@ test "a field may have codes that mean no value, and blanks around them don't co
 test "an empty code is refused with its line" {
   codes = each("99.99;", ";99.99", "1;;2", "1; ;2", ";")
   expect refusal("{coded_header}8,id,1,4,,\n10,clear,5,8,2,{codes}") == "a code is empty, on line 3"
-}
-
-test "the built-in table has no codes" {
-  expect guide().fields.all(field => field.no_value.is_empty())
-  expect guide_table.starts_with(header)
 }
