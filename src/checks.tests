@@ -63,7 +63,7 @@ test "a comparison's value is a number or a heading" {
   expect checks[1] == Check { field: 1, test: :compare(:at_most, :field(2)) }
 }
 
-test "a value that's both is refused with its line, and with a way to write the number" {
+test "a limit that's both a number and a heading is refused, with a way to write the number" {
   rows = ["49", "07", "4.5", "6", "6.0", "6.00"].map(heading => ",{heading},1,3,\n").join("")
   numbered = layout.parse("item,heading,start,end,decimals\n{rows}")
   comparison = each(Comparison.all).name
@@ -74,7 +74,7 @@ test "a value that's both is refused with its line, and with a way to write the 
   expect parse("{header}49,{comparison},{number}", numbered)[0].test is :compare(_, :number(_))
 }
 
-test "elsewhere, a heading that's a number is just a heading, or just a code" {
+test "outside a limit, a heading that's a number is just a heading, or just a code" {
   numbered = layout.parse("item,heading,start,end,decimals\n,48,1,3,\n,49,4,6,")
   expect parse("{when_header}48,unique,49,\n49,one_of,48,49=48", numbered) == [
     Check { field: 0, test: :unique([1]) },

@@ -22,7 +22,7 @@ test "anything but right-aligned digits is refused" {
   expect restore_point(field, each(0, 1)) is none
 }
 
-test "it agrees with integer division" (units: u32) {
+test "restoring the point agrees with integer division" (units: u32) {
   places = each(1..=4)
   scale = Int(10).pow(places)
   expected = "{Int(units) / scale}.{(Int(units) % scale).zero_pad(places)}"

@@ -5,12 +5,12 @@ test "a number is digits, perhaps with a point and more digits" {
   expect number(good).text() == good
 }
 
-test "nothing else is a number" {
+test "text with a sign, a stray point or any other character isn't a number" {
   expect Number.read(each("", ".", "5.", ".5", "1.2.3", "-5", "+5", "1e3", "1,000", "1 0", "٣"))
     is none
 }
 
-test "zeros at either end change nothing" {
+test "zeros at either end don't change a number's value" {
   (one, other) = each(("35.5", "35.50"), ("007", "7"), ("0", "00.00"), ("10", "10.0"))
   expect not number(one).is_less(number(other)) and not number(other).is_less(number(one))
 }
@@ -26,7 +26,7 @@ test "the smallest difference counts, however long the numbers are" {
   expect number(less).is_less(number(more)) and not number(more).is_less(number(less))
 }
 
-test "it agrees with whole numbers of hundredths" (tenths: u8, hundredths: u16) {
+test "comparing decimals agrees with comparing whole hundredths" (tenths: u8, hundredths: u16) {
   one = number("{tenths / 10}.{tenths % 10}")
   other = number("{Int(hundredths / 100).zero_pad(2)}.{Int(hundredths % 100).zero_pad(2)}")
   expect one.is_less(other) == (Int(tenths) * 10 < hundredths)

@@ -46,7 +46,7 @@ test "a quoted structure number reads back as itself, and is safe to print" (tex
   expect not quoted(text).chars.any(char => char.is_unsafe_to_print())
 }
 
-test "so does every character that has to be escaped" {
+test "every character that has to be escaped reads back as itself, and is safe to print" {
   expect quoted("\u{10fe80}") == `"\udbff\ude80"`
   for code in 0..=0x10ffff {
     if Char.of(u32(code)) is some(char) and char.is_unsafe_to_print() {

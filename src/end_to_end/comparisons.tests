@@ -104,7 +104,8 @@ test "neither a code nor a limit is rounded" with scenarios {
   expect ran.stderr.contains("at most 35.49999999999999999999; its cell is 35.5 (check 2)\n")
 }
 
-test "other text on either side fails, unless the other side has no value" with scenarios {
+test "text that isn't a number fails a comparison, unless the other side is blank or N"
+    with scenarios {
   built = each("N   ", "12.5", "-125", "1 25")
   (row, counts) = each(
     ("built,at_least,0", "1 failed, 0 passed, 0 skipped"),
@@ -130,7 +131,7 @@ test "a limit that's also a heading stops the run before any output" with scenar
   }
 }
 
-test "a heading that's a number works everywhere else" with scenarios {
+test "a heading that's a number works anywhere but as a limit" with scenarios {
   checks = "{checks_header}48,at_most,49.0\n48,unique,49\n49,at_least,6\n"
   ran = run_nbi("300100\n600900\n300900\n", numbered_table, checks)
   expect ran.exit_code == 1 and ran.stderr.contains("check 1: 1 failed, 2 passed, 0 skipped")

@@ -2,7 +2,7 @@
 import server/scenarios { CommandResult }
 import ./helpers { good_record, id_table, layout_header, named_headings, named_table, run_nbi }
 
-test "the user's table sets the columns and decimals, and the checks follow it" with scenarios {
+test "the user's table sets the columns and decimals, and where the ratings are" with scenarios {
   ratings = "62,cul,1,1,\n60,sub,2,2,\n59,sup,3,3,\n58,deck,4,4,\n"
   layout_table = "{layout_header}{ratings}43,type,5,7,0\n8,id,8,10,0\n,depth,11,14,3\n"
   expect run_nbi("7NNN1190070250\n7NN5019008    \n", layout_table) == CommandResult {

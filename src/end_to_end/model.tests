@@ -265,8 +265,11 @@ test "the CSV and the report match the model" (samples: Samples, first: First) w
     == model(samples, first, [Codes.empty; 9])
 }
 
-test "so they do for a table with codes" (samples: Samples, first: First, codes: [Codes; 9])
-    with scenarios {
+test "the CSV and the report match the model for a table with no_value codes" (
+  samples: Samples,
+  first: First,
+  codes: [Codes; 9],
+) with scenarios {
   expect run_nbi(file_bytes(samples, first), table_text(first, codes))
     == model(samples, first, codes)
 }

@@ -52,7 +52,7 @@ test "a duplicate's cells don't run together, and a blank equals only a blank" w
   expect ran.stderr.contains("first on line 5 (check 1)\ncheck 1: 1 failed, 4 passed, 2 skipped\n")
 }
 
-test "each check remembers just the records that it didn't skip" with scenarios {
+test "each unique check remembers just the records that it didn't skip" with scenarios {
   checks = "{when_header}id,unique,length,rec=1\nid,unique,,"
   records: List<Text> = [
     "060001202777N19651200    ",
