@@ -1,7 +1,7 @@
 // Runs the real main on generated checks and files. It compares what the checks add to a run with a
 // model of their rules, which works in hundredths and searches all the earlier records.
 import server/scenarios { CommandResult }
-import ./helpers { run_nbi, when_header }
+import ./helpers { guide_length, run_nbi, when_header }
 
 type Field = id | deck | span | length
 
@@ -13,13 +13,18 @@ const layout_table = """
   ,length,10,13,1
   """
 
-// A value that a field may hold. `cell` is none if it's left empty and reported.
+const table_length = 13  // that table's last column
+
+// A value that a field may hold. `cell` is none if it's left empty and reported, and `hundredths`
+// is none if it isn't a number.
 data Value { written: Text, cell: Text?, hundredths: Int? = none }
 
-type Choice = Int where 0 <= it < 6
+const values_per_field = 6
+type Choice = Int where 0 <= it < values_per_field
 
+// Many of the numbers are 5 or near it, so that comparisons often tie or nearly do.
 fn value_of(field: Field, choice: Choice) -> Value {
-  values: [(Str, Str?, Int?); 6] = match field {
+  values: [(Str, Str?, Int?); values_per_field] = match field {
     :id => [
       ("   5", "5", 500),
       ("05  ", "05", 500),
@@ -61,10 +66,11 @@ fn value_of(field: Field, choice: Choice) -> Value {
 // A line may end at the table's last column, or at the guide's.
 table Length | padding: Size {
   short      | 0
-  full       | 419
+  full       | guide_length - table_length
   malformed  | 1
 }
 
+// A record, with a choice of value for each of the four fields.
 data Sample { choices: [Choice; 4], length: Length }
 
 fn Sample.value(self, field: Field) -> Value { value_of(field, @choices[Int(field)]) }
@@ -166,6 +172,9 @@ fn Rule.failure(self, sample: Sample, earlier: [Sample]) -> Text? {
   }
 }
 
+data Counts { failed: Int = 0, passed: Int = 0, skipped: Int = 0 }
+
+// The upper limits only keep the tests quick.
 type Rules = List<Rule> where 1 <= it.size <= 5
 type Samples = List<Sample> where it.size <= 10
 
@@ -177,7 +186,7 @@ test "checks only add to a run, and add what the model does" (rules: Rules, samp
   (plain_report, report) = (plain.stderr.lines(), checked.stderr.lines())
 
   var rows: List<Text> = [plain.stdout.lines()[0]], next = 0, suspect = 0
-  var counts = List.filled(rules.size, [0, 0, 0])
+  var counts = List.filled(rules.size, Counts {})
   for index, sample in samples {
     start = "line {index + 1}: "
     for finding in plain_report.filter(line => line.starts_with(start)) {
@@ -190,15 +199,15 @@ test "checks only add to a run, and add what the model does" (rules: Rules, samp
     var suspects = Field.all.filter(field => named.split(';').any(name => name == field.name))
     for at, rule in rules {
       if rule.skips(sample) {
-        counts[at][2] += 1
+        counts[at].skipped += 1
       } else if rule.failure(sample, samples[..index]) is some(mention) {
         expect report[next].starts_with("{start}{rule.field.name} (")
         expect report[next].contains(mention) and report[next].ends_with(" (check {at + 1})")
         next += 1
-        counts[at][0] += 1
+        counts[at].failed += 1
         suspects.push(rule.field)
       } else {
-        counts[at][1] += 1
+        counts[at].passed += 1
       }
     }
 
@@ -209,7 +218,7 @@ test "checks only add to a run, and add what the model does" (rules: Rules, samp
 
   notes = plain_report.filter(line => line.cut(':').0 is "note" | "mixed lengths")
   var ending = notes.map(note => "{note}")
-  for at, [failed, passed, skipped] in counts {
+  for at, Counts { failed, passed, skipped } in counts {
     ending.push("check {at + 1}: {failed} failed, {passed} passed, {skipped} skipped")
   }
 
@@ -246,7 +255,9 @@ test "no line changes the row or findings of a line of another length" (
 // Each failure's finding ends with its check, and the rest may quote what's written.
 fn without_wording(report: Str) -> List<Text> {
   report.lines().map(line => {
-    if line.ends_with(")") { "{line.cut('(').0}{line.last_bytes(9)}" } else { "{line}" }
+    (finding, some(check)) = line.cut_text(" (check ") else return "{line}"
+    (record_and_field, _) = finding.cut('(')
+    "{record_and_field}(check {check}"
   })
 }
 
@@ -262,7 +273,8 @@ test "checks take a no_value code for a blank" (rules: Rules, samples: Samples, 
     for field in Field.all {
       value = sample.value(field)
       input += value.written
-      blanked += if field is not :deck and codes.has(value) { "    " } else { value.written }
+      is_coded = field is not :deck and codes.has(value)
+      blanked += if is_coded { " ".repeat(value.written.size) } else { value.written }
     }
 
     input += sample.ending()

@@ -1,7 +1,7 @@
 // Runs the real main on generated tables and files, and compares all that it writes with a model.
 // This covers what the proofs don't: reading the table, splitting lines, and the CSV's own bytes.
 import server/scenarios { CommandResult }
-import ./helpers { run_nbi }
+import ./helpers { guide_length, run_nbi }
 
 table Id     | text: Str | cell: Str | in_report: Str {
   zeros      | "007"     | "007"     | `, structure "007"`
@@ -69,38 +69,49 @@ data Sample {
   byte_order_marks: MarkCount,
 }
 
-type Samples = List<Sample> where it.size <= 8
+type Samples = List<Sample> where it.size <= 8  // This limit only keeps the tests quick.
 
 // One field of a sample: what's written, its cell in the CSV, and what the report says it should
 // be.
 data Part { written: Text, cell: Text, advice: Text? = none }
 
-// Item, heading, width and decimals, in the order that `parts_of` gives them.
-const fields: List<(Text, Text, Int, Int)> = [
-  ("8", "id", 3, 0),
-  ("5A", "route", 1, 0),
-  ("43B", "type", 2, 0),
-  ("58", "deck", 1, 0),
-  ("59", "superstructure", 1, 0),
-  ("60", "substructure", 1, 0),
-  ("61", "channel", 1, 0),
-  ("62", "culvert", 1, 0),
-  ("99", "depth", 4, 2),
+data Field { item: Text, heading: Text, width: Int, decimals: Int = 0 }
+
+const field_count = 9
+
+// In the order that `parts_of` gives them.
+const fields: [Field; field_count] = [
+  Field { item: "8", heading: "id", width: 3 },
+  Field { item: "5A", heading: "route", width: 1 },
+  Field { item: "43B", heading: "type", width: 2 },
+  Field { item: "58", heading: "deck", width: 1 },
+  Field { item: "59", heading: "superstructure", width: 1 },
+  Field { item: "60", heading: "substructure", width: 1 },
+  Field { item: "61", heading: "channel", width: 1 },
+  Field { item: "62", heading: "culvert", width: 1 },
+  Field { item: "99", heading: "depth", width: 4, decimals: 2 },
 ]
+
+const table_length = fields.sum(field => field.width)
+
+// The items of a sample's `marks`.
+const rating_items = [58, 59, 60, 61, 62]
+const channel_item = 61
+const culvert_item = 62
 
 fn rating_advice(sample: Sample, item: Int, mark: Mark) -> Text? {
   if mark is :blank and sample.route is :under | :lettered { return none }
   is_digit = mark is :failed | :excellent
-  if item == 61 or sample.design is :unreadable {
+  if item == channel_item or sample.design is :unreadable {
     return if is_digit or mark is :n { none } else { "a rating should be 0 to 9, or N" }
   }
 
-  (subject, rated_items) = match sample.design {
-    :culvert => ("a culvert", List.filled(1, 62))
-    else => ("a structure that isn't a culvert", List.filled_by(3, at => 58 + at))
+  (subject, is_rated) = match sample.design {
+    :culvert => ("a culvert", item == culvert_item)
+    else => ("a structure that isn't a culvert", item != culvert_item)
   }
 
-  if rated_items.has(item) {
+  if is_rated {
     if is_digit { none } else { "{subject} should have a rating from 0 to 9" }
   } else {
     if mark is :n { none } else { "{subject} should have N" }
@@ -123,7 +134,7 @@ fn parts_of(sample: Sample) -> List<Part> {
   ]
 
   for at, mark in sample.marks {
-    parts.push(code(mark.text, rating_advice(sample, 58 + at, mark)))
+    parts.push(code(mark.text, rating_advice(sample, rating_items[at], mark)))
   }
 
   var depth = Part { written: sample.depth.text, cell: sample.depth.cell }
@@ -139,7 +150,7 @@ fn parts_of(sample: Sample) -> List<Part> {
 // that isn't two digits.
 fn coded_parts(sample: Sample, codes: [Codes]) -> List<Part> {
   var parts = parts_of(sample)
-  for at, (item, _, _, _) in fields {
+  for at, Field { item, .. } in fields {
     if codes[at].text.split(';').any(one => one != "" and one.trim() == parts[at].cell) {
       parts[at].cell = ""
       is_bad_type = item == "43B" and sample.design is :unreadable
@@ -151,22 +162,24 @@ fn coded_parts(sample: Sample, codes: [Codes]) -> List<Part> {
 }
 
 // The record starts with the field at `first` and wraps round, while the table keeps its own order.
-fn record_order(first: Int) -> List<Int> { List.filled_by(9, at => (first + at) % 9) }
+fn record_order(first: Int) -> List<Int> {
+  List.filled_by(field_count, at => (first + at) % field_count)
+}
 
 fn first_columns(first: Int) -> List<Int> {
-  var starts = List.filled(9, 0), column = 1
+  var starts = List.filled(field_count, 0), column = 1
   for at in record_order(first) {
     starts[at] = column
-    column += fields[at].2
+    column += fields[at].width
   }
 
   starts
 }
 
-pub fn table_text(first: Int, codes: [Codes; 9]? = none) -> Text {
+pub fn table_text(first: Int, codes: [Codes; field_count]? = none) -> Text {
   var text = "item,heading,start,end,decimals" + if codes is none { "\n" } else { ",no_value\n" }
   for at, start in first_columns(first) {
-    (item, heading, width, decimals) = fields[at]
+    Field { item, heading, width, decimals } = fields[at]
     text += "{item},{heading},{start},{start + width - 1},{decimals}"
     text += if codes is some(given) { ",{given[at].text}\n" } else { "\n" }
   }
@@ -179,13 +192,14 @@ fn line_text(sample: Sample, first: Int) -> Text {
   whole = record_order(first).map(at => parts[at].written).join("")
   match sample.damage {
     :intact => whole
-    :padded => whole + " ".repeat(417)  // to the guide's 432 columns
-    :shortened => whole.first_chars(14)
+    :padded => whole + " ".repeat(guide_length - table_length)
+    :shortened => whole.first_chars(table_length - 1)
     :lengthened => "{whole} "
     :emptied => ""
   }
 }
 
+// The samples' other characters have the same numbers in Windows-1252 as in Unicode.
 table windows_byte(char: Char) -> u8 {
   '“'  => 0x93
   '”'  => 0x94
@@ -208,14 +222,14 @@ fn file_bytes(samples: [Sample], first: Int) -> List<u8> {
 }
 
 fn model(samples: [Sample], first: Int, codes: [Codes]) -> CommandResult {
-  var stdout = "line,{fields.map(field => field.1).join(",")},suspect_fields\n", stderr = ""
+  var stdout = "line,{fields.map(field => field.heading).join(",")},suspect_fields\n", stderr = ""
   var converted = 0, suspect = 0
   for index, sample in samples {
     number = index + 1
     if sample.damage is not :intact | :padded {
       length = line_text(sample, first).char_count()
       stderr += "line {number}: malformed, not converted: it has {length} columns, "
-      stderr += "but a record has 15 or 432\n"
+      stderr += "but a record has {table_length} or {guide_length}\n"
       continue
     }
 
@@ -223,7 +237,7 @@ fn model(samples: [Sample], first: Int, codes: [Codes]) -> CommandResult {
     var suspects = List<Text>()
     for at, start in first_columns(first) {
       advice = parts[at].advice else continue
-      (item, heading, width, _) = fields[at]
+      Field { item, heading, width, .. } = fields[at]
       columns = if width == 1 { "column {start}" } else { "columns {start}-{start + width - 1}" }
       found = if parts[at].written == " " { "blank" } else { "\"{parts[at].written}\"" }
       stderr += "line {number}{sample.id.in_report}: {heading} (item {item}, {columns}) "
@@ -238,10 +252,11 @@ fn model(samples: [Sample], first: Int, codes: [Codes]) -> CommandResult {
 
   if samples.find_where(sample => sample.damage is :intact) is some(short)
       and samples.find_where(sample => sample.damage is :padded) is some(long) {
+    stderr += "mixed lengths: "
     stderr += if short < long {
-      "mixed lengths: line {short + 1} has 15 columns and line {long + 1} has 432, "
+      "line {short + 1} has {table_length} columns and line {long + 1} has {guide_length}, "
     } else {
-      "mixed lengths: line {long + 1} has 432 columns and line {short + 1} has 15, "
+      "line {long + 1} has {guide_length} columns and line {short + 1} has {table_length}, "
     }
 
     stderr += "so a malformed line was converted; give the right --record-length\n"
@@ -258,17 +273,18 @@ fn model(samples: [Sample], first: Int, codes: [Codes]) -> CommandResult {
   CommandResult { exit_code, stdout, stderr }
 }
 
-type First = Int where 0 <= it < 9
+// The position of the field that a record starts with.
+type First = Int where 0 <= it < field_count
 
 test "the CSV and the report match the model" (samples: Samples, first: First) with scenarios {
   expect run_nbi(file_bytes(samples, first), table_text(first))
-    == model(samples, first, [Codes.empty; 9])
+    == model(samples, first, [Codes.empty; field_count])
 }
 
 test "the CSV and the report match the model for a table with no_value codes" (
   samples: Samples,
   first: First,
-  codes: [Codes; 9],
+  codes: [Codes; field_count],
 ) with scenarios {
   expect run_nbi(file_bytes(samples, first), table_text(first, codes))
     == model(samples, first, codes)
