@@ -1,8 +1,9 @@
 // The user's own checks, which come from a CSV table. A check knows a field by its position in the
 // layout.
 import csv
-import ./layout { Invalid, Layout, read_codes }
+import ./layout { Layout }
 import ./number { Number }
+import ./tables { Invalid, read_codes }
 
 pub table Comparison | words: Str {
   at_least           | "at least"
@@ -47,36 +48,14 @@ data Row { field: Text, test: Text, value: Text, when: Text = "" }
 
 Row is csv.Csv
 
-const row_options = csv.RecordOptions { allow_missing: ["when"], trim_cells: true }
+const optional_columns: [Str] = ["when"]
 
 pub fn parse(text: Str, layout: Layout) -> List<Check> {
   claim if succeeds { result.size > 0 and all_suit(result, layout) }
 
-  checks = read_rows(text, layout) catch e {
-    fail match e {
-      Invalid(invalid) => invalid
-      csv.ParseError(reason) => Invalid { message: "{reason}" }
-      csv.RecordError(reason) => Invalid { message: "{reason}" }
-    }
-  }
-
+  var checks = List<Check>()
+  tables.each_row<Row>(text, optional_columns, row => checks.push(read_check(row, layout)))
   if checks.is_empty() { fail Invalid { message: "it lists no checks" } }
-  checks
-}
-
-fn read_rows(text: Str, layout: Layout) -> List<Check> {
-  claim if succeeds { all_suit(result, layout) }
-
-  var checks = List<Check>(), rows = csv.named_reader(text, ',')
-  rows.rename_columns(name => name.trim().lower_ascii())
-  while rows.next() {
-    check = read_check(rows.decode<Row>(row_options), layout) catch Invalid(invalid) {
-      fail Invalid { message: "{invalid.message}, on line {rows.line}" }
-    }
-
-    checks.push(check)
-  }
-
   checks
 }
 

@@ -2,6 +2,7 @@
 import csv
 import ./measurement { Places }
 import ./ratings { Component }
+import ./tables { Invalid, read_codes }
 
 pub type Column = Int where it >= 1, "must be 1 or more"
 
@@ -81,8 +82,6 @@ pub spec fn clash(one: Field, other: Field) -> Bool {
     and max(one.columns.start, other.columns.start) <= min(one.columns.end, other.columns.end)
 }
 
-pub data Invalid { message: Text }
-
 // The columns that the CSV has besides the layout's fields.
 pub const line_heading = "line"
 pub const suspects_heading = "suspect_fields"
@@ -104,7 +103,7 @@ data Row {
 type RowKind = text | number
 Row is csv.Csv
 
-const row_options = csv.RecordOptions { allow_missing: ["kind", "no_value"], trim_cells: true }
+const optional_columns: [Str] = ["kind", "no_value"]
 
 type Role = structure_number | record_type | design | rating(Component)
 
@@ -140,27 +139,9 @@ pub fn guide() -> Layout {
 }
 
 pub fn parse(text: Str) -> Layout {
-  layout = read_rows(text) catch e {
-    fail match e {
-      Invalid(invalid) => invalid
-      csv.ParseError(reason) => Invalid { message: "{reason}" }
-      csv.RecordError(reason) => Invalid { message: "{reason}" }
-    }
-  }
-
+  var layout = Layout {}
+  tables.each_row<Row>(text, optional_columns, row => layout.add(row))
   if layout.fields.is_empty() { fail Invalid { message: "it lists no fields" } }
-  layout
-}
-
-fn read_rows(text: Str) -> Layout {
-  var layout = Layout {}, rows = csv.named_reader(text, ',')
-  rows.rename_columns(name => name.trim().lower_ascii())
-  while rows.next() {
-    layout.add(rows.decode<Row>(row_options)) catch Invalid(invalid) {
-      fail Invalid { message: "{invalid.message}, on line {rows.line}" }
-    }
-  }
-
   layout
 }
 
@@ -223,26 +204,6 @@ fn Row.field_kind(self) -> Kind {
     some(:number) => :number(places)
     none => if places > 0 { :number(places) } else { :text }
   }
-}
-
-// Reads codes with `;` between them, for a layout or for a check.
-pub fn read_codes(text: Str) -> Set<Text> {
-  claim if succeeds { not result.has("") }
-  claim fails == any written in text.split(';').remaining() { written.trim() == "" }
-  claim every code: Text {
-    if succeeds {
-      result.has(code) == any written in text.split(';').remaining() { written.trim() == code }
-    }
-  }
-
-  var codes = Set<Text>()
-  for written in text.split(';') {
-    code = written.trim()
-    if code.is_empty() { fail Invalid { message: "a code is empty" } }
-    codes.add(code)
-  }
-
-  codes
 }
 
 fn Layout.add_known(edit self, take field: Field, known: KnownItem) {

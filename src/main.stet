@@ -8,6 +8,7 @@ import ./layout { Column, Layout }
 import ./line { Line }
 import ./outcome { Outcome }
 import ./report { Tally, Totals }
+import ./tables
 import ./verdict { Seen }
 
 const exit_findings: u8 = 1
@@ -127,7 +128,7 @@ spec fn checks_all_or_none(used: Layout) -> Bool {
 }
 
 fn read_layout(file: cli.File) -> Layout {
-  layout.parse(io.read_text(file.path())) catch layout.Invalid(invalid) {
+  layout.parse(io.read_text(file.path())) catch tables.Invalid(invalid) {
     fail Trouble { message: "can't use the layout: {invalid.message}" }
   }
 }
@@ -135,7 +136,7 @@ fn read_layout(file: cli.File) -> Layout {
 fn read_checks(file: cli.File, chosen: Layout) -> List<Check> {
   claim if succeeds { checks.all_suit(result, chosen) }
 
-  checks.parse(io.read_text(file.path()), chosen) catch layout.Invalid(invalid) {
+  checks.parse(io.read_text(file.path()), chosen) catch tables.Invalid(invalid) {
     fail Trouble { message: "can't use the checks: {invalid.message}" }
   }
 }
