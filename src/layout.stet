@@ -125,6 +125,12 @@ fn known_item(item: Str) -> KnownItem? {
   }
 }
 
+table kind_for(role: Role) -> Kind {
+  :structure_number or :record_type => :text
+  :design                           => :design
+  :rating(component)                => :rating(component)
+}
+
 table may_overlap(one: Role, other: Role) -> Bool {
   :structure_number | _                 => true
   _                 | :structure_number => true
@@ -133,6 +139,11 @@ table may_overlap(one: Role, other: Role) -> Bool {
 }
 
 fn Columns.overlaps(self, other: Columns) -> Bool { @start <= other.end and other.start <= @end }
+
+// The type is all of item 43B. Item 43 is the material's digit, followed by 43B.
+fn design_within(columns: Columns) -> Columns {
+  Columns { start: columns.end - 1, end: columns.end }
+}
 
 pub fn guide() -> Layout {
   parse(guide_table) catch _ { panic("the built-in table is valid") }
@@ -160,27 +171,21 @@ fn Layout.add(edit self, row: Row) {
     }
   }
 
-  heading = row.heading
-  if heading.is_empty() { fail Invalid { message: "the heading is blank" } }
-  if heading.has_controls() or row.item.has_controls() {
-    fail Invalid { message: "the item or the heading has a control character" }
-  }
+  @refuse_bad_names(row)
+  var field = row.field()
+  if known_item(field.item) is some(known) {
+    @refuse_bad_item(field, known)
+    @refuse_bad_overlap(field, known.role)
 
-  if heading.has(';') {
-    fail Invalid {
-      message: "a heading can't have a semicolon, since that separates the suspect fields",
+    field.kind = kind_for(known.role)
+    match known.role {
+      :structure_number => @structure_number = field.columns
+      :record_type => @record_type = field.columns
+      :design => @design = design_within(field.columns)
+      :rating(_) => {}
     }
   }
 
-  if @headings().has(heading) { fail Invalid { message: "the heading {heading} is taken" } }
-  if row.end < row.start { fail Invalid { message: "the field ends before it starts" } }
-
-  // FHWA's own headings write an item as 043B.
-  item = row.item.trim_start_chars("0").upper_ascii()
-  columns = Columns { start: row.start, end: row.end }
-  no_value = if row.no_value.is_empty() { Set<Text>() } else { read_codes(row.no_value) }
-  field = Field { item, heading, columns, kind: row.field_kind(), no_value }
-  if known_item(item) is some(known) { return @add_known(field, known) }
   @has_codes = @has_codes or not field.no_value.is_empty()
   @fields.push(field)
 }
@@ -195,6 +200,17 @@ spec fn describes(row: Row, field: Field) -> Bool {
     and if is_number { field.kind == :number(places) } else { field.kind is not :number(_) }
 }
 
+// The field as its row gives it, which is text or a number whatever its item is.
+fn Row.field(self) -> Field {
+  if @end < @start { fail Invalid { message: "the field ends before it starts" } }
+
+  // FHWA's own headings write an item as 043B.
+  item = @item.trim_start_chars("0").upper_ascii()
+  columns = Columns { start: @start, end: @end }
+  no_value = if @no_value.is_empty() { Set<Text>() } else { read_codes(@no_value) }
+  Field { item, heading: @heading, columns, kind: @field_kind(), no_value }
+}
+
 // Decimals of 0 don't make a number by themselves, since people write that for identifiers too.
 fn Row.field_kind(self) -> Kind {
   places = @decimals else 0
@@ -206,12 +222,24 @@ fn Row.field_kind(self) -> Kind {
   }
 }
 
-fn Layout.add_known(edit self, take field: Field, known: KnownItem) {
-  proved require known_item(field.item) == known, field.kind is :text | :number(_)
-  proved require not field.no_value.has("")
+fn Layout.refuse_bad_names(self, row: Row) {
+  heading = row.heading
+  if heading.is_empty() { fail Invalid { message: "the heading is blank" } }
+  if heading.has_controls() or row.item.has_controls() {
+    fail Invalid { message: "the item or the heading has a control character" }
+  }
 
-  item = copy field.item
-  columns = field.columns
+  if heading.has(';') {
+    fail Invalid {
+      message: "a heading can't have a semicolon, since that separates the suspect fields",
+    }
+  }
+
+  if @headings().has(heading) { fail Invalid { message: "the heading {heading} is taken" } }
+}
+
+fn Layout.refuse_bad_item(self, field: Field, known: KnownItem) {
+  Field { item, columns, .. } = field
   if @has_item(item) { fail Invalid { message: "item {item} is listed twice" } }
   if field.kind is :number(_) {
     fail Invalid { message: "item {item} is a code, not a number" }
@@ -220,33 +248,21 @@ fn Layout.add_known(edit self, take field: Field, known: KnownItem) {
   if known.width is some(width) and columns.end - columns.start + 1 != width {
     fail Invalid { message: "item {item} has to be {width.with_noun("column", "columns")} wide" }
   }
+}
 
+// The items that the ratings go by each have their own columns, except that 43 ends with 43B.
+fn Layout.refuse_bad_overlap(self, field: Field, role: Role) {
   for earlier in @fields {
     if known_item(earlier.item) is some(other)
-        and not may_overlap(known.role, other.role)
-        and columns.overlaps(earlier.columns) {
-      fail Invalid { message: "item {item} shares a column with item {earlier.item}" }
+        and not may_overlap(role, other.role)
+        and field.columns.overlaps(earlier.columns) {
+      fail Invalid { message: "item {field.item} shares a column with item {earlier.item}" }
     }
   }
 
-  match known.role {
-    :structure_number => @structure_number = columns
-    :record_type => @record_type = columns
-    :rating(component) => field.kind = :rating(component)
-    :design => {
-      // Item 43 is the material's digit, followed by 43B.
-      design = Columns { start: columns.end - 1, end: columns.end }
-      if @design is some(earlier) and earlier != design {
-        fail Invalid { message: "item 43B has to be the last two columns of item 43" }
-      }
-
-      @design = design
-      field.kind = :design
-    }
+  if role is :design and @design is some(earlier) and earlier != design_within(field.columns) {
+    fail Invalid { message: "item 43B has to be the last two columns of item 43" }
   }
-
-  @has_codes = @has_codes or not field.no_value.is_empty()
-  @fields.push(field)
 }
 
 fn Layout.has_item(self, item: Str) -> Bool { @fields.any(field => field.item == item) }
