@@ -20,7 +20,7 @@ pub data Field {
   no_value: Set<Text> = Set(),  // the codes that mean no value, as the CSV would show them
 }
 
-// Each optional gives the columns of an item that the checks or the report need, if there is one.
+// Each optional gives the columns of an item that the ratings or the report need, if there is one.
 pub type Layout {
   pub readonly fields: List<Field> = [],
   pub readonly structure_number: Columns? = none,
@@ -40,7 +40,7 @@ pub type Layout {
 
 pub spec fn Columns.width(self) -> Int { @end - @start + 1 }
 
-// Items 58 to 62 are checked as the ratings that they are, and 43 and 43B as the type. No other
+// Items 58 to 62 are read as the ratings that they are, and 43 and 43B as the type. No other
 // item is, and the structure number is never read as a number, which would lose its zeros.
 pub spec fn suits_its_item(field: Field) -> Bool {
   (kind, width) = (field.kind, field.columns.width())
@@ -267,17 +267,18 @@ fn Layout.refuse_bad_overlap(self, field: Field, role: Role) {
 
 fn Layout.has_item(self, item: Str) -> Bool { @fields.any(field => field.item == item) }
 
-// The ratings that are checked against the type. The channel's doesn't depend on it.
+// The ratings that have to match the type. The channel's doesn't depend on it.
 const rating_items: List<Text> = ["58", "59", "60", "62"]
 
-// The items that the check of the ratings needs, and that this layout lacks.
+// The items that it takes to find every mismatch, and that this layout lacks.
 pub fn Layout.missing_items(self) -> List<Text> {
   ratings = rating_items.filter(item => not @has_item(item))
   if @design is none { ["43B"] + ratings } else { ratings }
 }
 
-// True if the layout lists a rating, but can't check them all. One that lists none only converts.
-pub fn Layout.has_partial_check(self) -> Bool {
+// True if the layout lists a rating, but lacks another or the type. One that lists none only
+// converts.
+pub fn Layout.has_incomplete_ratings(self) -> Bool {
   rating_items.any(item => @has_item(item)) and not @missing_items().is_empty()
 }
 

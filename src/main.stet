@@ -47,9 +47,10 @@ fn main() -> u8 {
 
 fn run(options: Options) -> u8 {
   // A run that finishes exits with 0 if no line had anything to report, all the lines had one
-  // length, and its table checks either all four ratings or none. Otherwise it exits with 1.
+  // length, and its layout lists either the type and all four ratings, or none of the four.
+  // Otherwise it exits with 1.
   claim if succeeds {
-    table_passes = every convert(_, used, _, _) returned _ { checks_all_or_none(used) }
+    table_passes = every convert(_, used, _, _) returned _ { lists_all_ratings_or_none(used) }
     result == if nothing_was_found() and lengths_agree() and table_passes { 0 } else { 1 }
   }
 
@@ -91,7 +92,7 @@ fn run(options: Options) -> u8 {
   write_report(
     (report.notes(chosen, totals) + totals.check_lines() + [totals.summary()]).join("\n")
   )
-  if totals.is_clean() and not chosen.has_partial_check() { 0 } else { exit_findings }
+  if totals.is_clean() and not chosen.has_incomplete_ratings() { 0 } else { exit_findings }
 }
 
 spec fn nothing_was_found() -> Bool {
@@ -118,7 +119,7 @@ spec fn lists(used: Layout, item: Str) -> Bool {
   any field in used.fields { field.item == item }
 }
 
-spec fn checks_all_or_none(used: Layout) -> Bool {
+spec fn lists_all_ratings_or_none(used: Layout) -> Bool {
   (deck, superstructure) = (lists(used, "58"), lists(used, "59"))
   (substructure, culvert) = (lists(used, "60"), lists(used, "62"))
   has_type = lists(used, "43") or lists(used, "43B")
@@ -235,15 +236,17 @@ fn convert_lines(
   }
 
   var totals = Totals { tallies: List.filled(own_checks.size, Tally {}) }
-  var memories = List.filled(own_checks.size, Seen())
+  var seen = List.filled(own_checks.size, Seen())
   while next_line(edit input) is some(bytes) {
     invariant totals.converted + totals.malformed == io.Reader.read_line.calls.size
     invariant if totals.malformed == 0 and totals.first_unlike is none {
-      every Line.new returned seen { totals.first is some(first) and seen.length == first.length }
+      every Line.new returned earlier {
+        totals.first is some(first) and earlier.length == first.length
+      }
     }
 
     invariant if totals.first is some(first) {
-      any Line.new returned seen { seen.length == first.length }
+      any Line.new returned earlier { earlier.length == first.length }
     }
 
     invariant if totals.first_unlike is not none { not lengths_agree() }
@@ -251,7 +254,7 @@ fn convert_lines(
 
     line = Line(bytes)
     Outcome { row, messages, verdicts } =
-      Outcome(totals.lines() + 1, line, chosen, lengths, own_checks, edit memories)
+      Outcome(totals.lines() + 1, line, chosen, lengths, own_checks, edit seen)
     if row is some(cells) {
       totals.add_record(line.length, is_suspect: not messages.is_empty())
       totals.add_verdicts(verdicts)

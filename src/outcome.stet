@@ -62,7 +62,8 @@ pub fn Outcome.new(
   claim every field in layout.fields {
     if result.row is not none
         and (field.item is "58" | "59" | "60" | "62"
-          or (field.item == "61" and not field.no_value.has(record.code_at(line, field.columns))))
+          or (field.item == "61"
+            and not field.no_value.has(record.trimmed_at(line, field.columns))))
         and record.is_mismatch(line, layout, field) {
       any message in result.messages {
         report.opens_with(message, report.record_name(line_number, line, layout), field)

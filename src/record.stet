@@ -57,7 +57,7 @@ pub spec fn converts(written: Str, kind: Kind, cell: Cell) -> Bool {
 }
 
 // The characters in an item's columns. There are none if the layout lacks the item.
-pub spec fn code_in(line: Line, columns: Columns?) -> [Int] {
+pub spec fn characters_in(line: Line, columns: Columns?) -> [Int] {
   if columns is some(known) { line.written_in(known) } else { [] }
 }
 
@@ -65,8 +65,8 @@ pub spec fn code_in(line: Line, columns: Columns?) -> [Int] {
 // code, so that a slip in finding the type or the record type can't change it too.
 pub spec fn is_mismatch(line: Line, layout: Layout, field: Field) -> Bool {
   opaque
-  (mark, design) = (line.written_in(field.columns), code_in(line, layout.design))
-  if mark is [' '] and code_in(line, layout.record_type) is ['2' | 'A'..='Z'] { return false }
+  (mark, design) = (line.written_in(field.columns), characters_in(line, layout.design))
+  if mark is [' '] and characters_in(line, layout.record_type) is ['2' | 'A'..='Z'] { return false }
   if field.item == "61" or design is not ['0'..='9', '0'..='9'] {
     return mark is not ['0'..='9' | 'N']
   }
@@ -85,7 +85,7 @@ pub spec fn fits_some_type(line: Line, layout: Layout) -> Bool {
 }
 
 spec fn is_rated_as(line: Line, layout: Layout, is_culvert: Bool) -> Bool {
-  is_route_under = code_in(line, layout.record_type) is ['2' | 'A'..='Z']
+  is_route_under = characters_in(line, layout.record_type) is ['2' | 'A'..='Z']
   every field in layout.fields {
     mark = line.written_in(field.columns)
     if field.item is "58" | "59" | "60" | "62" and not (is_route_under and mark is [' ']) {
@@ -119,14 +119,14 @@ pub fn read_cells(line: Line, layout: Layout, lengths: [Column]) -> List<Cell>? 
   claim if result is some(cells) {
     every at, field in layout.fields {
       if field.item is "58" | "59" | "60" | "62"
-          or (field.item == "61" and not field.no_value.has(code_at(line, field.columns))) {
+          or (field.item == "61" and not field.no_value.has(trimmed_at(line, field.columns))) {
         (cells[at].problem is not none) == is_mismatch(line, layout, field)
       }
     }
   }
 
-  // Ratings can't be checked against a type that isn't two digits, so no code excuses one.
-  claim if result is some(cells) and not is_two_digits(code_in(line, layout.design)) {
+  // Ratings can't be matched with a type that isn't two digits, so no code excuses one.
+  claim if result is some(cells) and not is_two_digits(characters_in(line, layout.design)) {
     every at, field in layout.fields {
       if field.item is "43" | "43B" { cells[at].problem is not none }
     }
@@ -168,7 +168,7 @@ fn Cell.apply_codes(edit self, field: Field) {
   @text = ""
 
   // A rating that doesn't fit its structure's type has to be reported, whatever the table says. So
-  // does a type that the ratings can't be checked against.
+  // does a type that the ratings can't be matched with.
   depends_on_type = field.kind is :rating(component) and component is not :channel
   if not depends_on_type and @problem is not some(:unreadable_design) { @problem = none }
 }
@@ -198,7 +198,7 @@ fn read_plain_cells(line: Line, layout: Layout, lengths: [Column]) -> List<Cell>
   claim if result is some(cells) {
     every at, field in layout.fields {
       if field.item is "43" | "43B" and cells[at].problem is not some(:control_character) {
-        judges_design(code_in(line, layout.design), cells[at].problem)
+        judges_design(characters_in(line, layout.design), cells[at].problem)
       }
     }
   }
@@ -222,23 +222,23 @@ fn read_plain_cells(line: Line, layout: Layout, lengths: [Column]) -> List<Cell>
 }
 
 spec fn is_structure_in(line: Line, layout: Layout, structure: Structure) -> Bool {
-  design = code_in(line, layout.design)
+  design = characters_in(line, layout.design)
   (structure.design is some(:culvert)) == (design is ['1', '9'])
     and (structure.design is not none) == (design is ['0'..='9', '0'..='9'])
-    and structure.is_route_under == (code_in(line, layout.record_type) is ['2' | 'A'..='Z'])
+    and structure.is_route_under == (characters_in(line, layout.record_type) is ['2' | 'A'..='Z'])
 }
 
 fn structure_of(line: Line, layout: Layout) -> Structure {
   claim is_structure_in(line, layout, result)
 
   Structure {
-    design: ratings.design_of(code_at(line, layout.design)),
-    is_route_under: ratings.is_route_under(code_at(line, layout.record_type)),
+    design: ratings.design_of(trimmed_at(line, layout.design)),
+    is_route_under: ratings.is_route_under(trimmed_at(line, layout.record_type)),
   }
 }
 
 // An item that the layout doesn't have reads as a blank one.
-pub fn code_at(line: Line, columns: Columns?) -> Str {
+pub fn trimmed_at(line: Line, columns: Columns?) -> Str {
   known = columns else return ""
   field = line.at(known)
   proof one_character(field)

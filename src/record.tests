@@ -31,7 +31,7 @@ test "a bad number is left out, and doesn't hide the ratings, which are kept as 
     == [none, none, none, :not_a_number, :misfit(:culvert_needs_n), :misfit(:culvert_needs_digit)]
 }
 
-test "a type that can't be read is suspect, so its ratings don't pass unchecked" {
+test "a type that can't be read is suspect, so a mismatch can't hide behind it" {
   code = each("   ", "19 ", "1 9", "1X9", "11é")
   expect problems("00071{code}030577") == [none, none, :unreadable_design, none, none, none]
 }

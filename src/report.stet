@@ -213,7 +213,7 @@ pub fn record_name(line_number: Int, line: Line, layout: Layout) -> Text {
   // A record goes by its line, and by what's in item 8's columns unless that's blank.
   claim any written: Text {
     id = written.trim_chars(" ")
-    utf8_chars(written) == record.code_in(line, layout.structure_number)
+    utf8_chars(written) == record.characters_in(line, layout.structure_number)
       and result
         == if id == "" {
           "line {line_number}"
@@ -222,7 +222,7 @@ pub fn record_name(line_number: Int, line: Line, layout: Layout) -> Text {
         }
   }
 
-  number = record.code_at(line, layout.structure_number)
+  number = record.trimmed_at(line, layout.structure_number)
   if number.is_empty() { return "line {line_number}" }
   "line {line_number}, structure {quoted(number)}"
 }

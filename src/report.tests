@@ -61,7 +61,7 @@ test "a malformed line is reported with its length" {
     == "line 3: malformed, not converted: it has 1 column, but a record has 8 or 432"
 }
 
-test "a note names whichever item the ratings' check lacks, and a full table gets none" {
+test "a note names the type or the rating that a table lacks, and a full table gets none" {
   rows = ["43B,a,1,2,", "58,b,3,3,", "59,c,4,4,", "60,d,5,5,", "62,e,6,6,"]
   header = "item,heading,start,end,decimals\n"
   expect notes(layout.parse(header + rows.join("\n")), Totals {}).is_empty()

@@ -173,14 +173,14 @@ fn is_skipped(check: Check, layout: Layout, cells: [Cell]) -> Bool {
   match check.test {
     :required => was_left_empty(cell)
     :one_of(_) => cell.text.is_empty()
-    :compare(_, bound) => has_no_value(layout.fields[check.field], cell)
-      or (bound is :field(other) and has_no_value(layout.fields[other], cells[other]))
+    :compare(_, bound) => is_blank_or_n(layout.fields[check.field], cell)
+      or (bound is :field(other) and is_blank_or_n(layout.fields[other], cells[other]))
     :unique(further) => cell.text.is_empty() or further.any(at => was_left_empty(cells[at]))
   }
 }
 
 // A rating of N is not applicable, so there's nothing to compare.
-fn has_no_value(field: Field, cell: Cell) -> Bool {
+fn is_blank_or_n(field: Field, cell: Cell) -> Bool {
   cell.text.is_empty() or (field.kind is :rating(_) and cell.text == "N")
 }
 

@@ -21,7 +21,7 @@ test "the user's table sets the columns and decimals, and where the ratings are"
   }
 }
 
-test "a table may pick a few fields, and the report says what went unchecked" with scenarios {
+test "a table may pick a few fields, and the report says which items it lacks" with scenarios {
   layout_table = "{layout_header}49,length,223,228,1\n58,deck,259,259,\n"
   expect run_nbi(good_record, layout_table) == CommandResult {
     exit_code: 1,
@@ -34,7 +34,7 @@ test "a table may pick a few fields, and the report says what went unchecked" wi
   }
 }
 
-test "a slip in the type's item doesn't let a culvert's ratings pass unchecked" with scenarios {
+test "a slip in the type's item doesn't let a culvert's ratings pass" with scenarios {
   layout_table = named_table.replace("43B", "43 B")
   expect run_nbi("000119777NONEIL   \n", layout_table) == CommandResult {
     exit_code: 1,
