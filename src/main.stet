@@ -7,8 +7,9 @@ import ./checks { Check }
 import ./layout { Column, Layout }
 import ./line { Line }
 import ./outcome { Outcome }
-import ./report { Tally, Totals }
+import ./report
 import ./tables
+import ./totals { Tally, Totals }
 import ./verdict { Seen }
 
 const exit_findings: u8 = 1
@@ -89,9 +90,8 @@ fn run(options: Options) -> u8 {
   }
 
   totals = convert(io.reader_or_stdin(options.file?.path()), chosen, lengths, own_checks)
-  write_report(
-    (report.notes(chosen, totals) + totals.check_lines() + [totals.summary()]).join("\n")
-  )
+  ending = report.notes(chosen, totals) + report.check_lines(totals) + [report.summary(totals)]
+  write_report(ending.join("\n"))
   if totals.is_clean() and not chosen.has_incomplete_ratings() { 0 } else { exit_findings }
 }
 
@@ -260,7 +260,7 @@ fn convert_lines(
       totals.add_verdicts(verdicts)
       write_row(cells, add)
     } else {
-      totals.malformed += 1
+      totals.add_malformed()
     }
 
     if not messages.is_empty() { write_report(messages.join("\n")) }

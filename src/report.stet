@@ -4,87 +4,37 @@ import ./checks { Check, all_suit }
 import ./layout { Column, Columns, Field, Layout }
 import ./line { Line }
 import ./record { Cell, Problem }
+import ./totals { Tally, Totals }
 import ./verdict { Verdict, failures }
-
-pub data LineLength { line_number: Int, length: Int }
-
-// How many of the converted records got each verdict from one check.
-pub data Tally { failed: Int = 0, passed: Int = 0, skipped: Int = 0 }
-
-pub data Totals {
-  converted: Int = 0,
-  suspect: Int = 0,  // the converted records that have a finding
-  malformed: Int = 0,
-  first: LineLength? = none,         // the first converted record
-  first_unlike: LineLength? = none,  // the first converted record whose length isn't that one's
-  tallies: List<Tally> = [],         // one for each check
-}
-
-pub fn Totals.lines(self) -> Int { @converted + @malformed }
-
-pub fn Totals.is_clean(self) -> Bool { @suspect == 0 and @malformed == 0 and @first_unlike is none }
-
-pub fn Totals.add_record(edit self, length: Int, is_suspect: Bool) {
-  @converted += 1
-  if is_suspect { @suspect += 1 }
-
-  this = LineLength { line_number: @lines(), length }
-  if @first is some(first) {
-    if length != first.length and @first_unlike is none { @first_unlike = this }
-  } else {
-    @first = this
-  }
-}
-
-pub spec fn counts(verdict: Verdict, before: Tally, after: Tally) -> Bool {
-  after.failed == before.failed + (if verdict is :failed(_) { 1 } else { 0 })
-    and after.passed == before.passed + (if verdict is :passed { 1 } else { 0 })
-    and after.skipped == before.skipped + (if verdict is :skipped { 1 } else { 0 })
-}
-
-pub fn Totals.add_verdicts(edit self, verdicts: [Verdict]) {
-  proved require verdicts.size == @tallies.size
-  claim self == Totals { ..old self, tallies: @tallies } and @tallies.size == verdicts.size
-  claim every at, verdict in verdicts { counts(verdict, (old @tallies)[at], @tallies[at]) }
-
-  for at, verdict in verdicts {
-    edit tally = @tallies[at]
-    match verdict {
-      :skipped => tally.skipped += 1
-      :passed => tally.passed += 1
-      :failed(_) => tally.failed += 1
-    }
-  }
-}
 
 // A table may accept two lengths, but only one is right for a file. The first line can't settle
 // which, since it may be the damaged one.
-fn Totals.mixed_lengths(self) -> Text? {
-  (one, other) = (try @first, try @first_unlike)
+fn mixed_lengths(totals: Totals) -> Text? {
+  (one, other) = (try totals.first, try totals.first_unlike)
   found = "line {one.line_number} has {one.length.with_noun("column", "columns")}"
     + " and line {other.line_number} has {other.length}"
   "mixed lengths: {found}, so a malformed line was converted; give the right --record-length"
 }
 
 // Every check has a line, so that one that never ran can be spotted.
-pub fn Totals.check_lines(self) -> List<Text> {
-  List.filled_by(@tallies.size, at => {
-    Tally { failed, passed, skipped } = @tallies[at]
+pub fn check_lines(totals: Totals) -> List<Text> {
+  List.filled_by(totals.tallies.size, at => {
+    Tally { failed, passed, skipped } = totals.tallies[at]
     ran = "{failed.with_commas()} failed, {passed.with_commas()} passed"
     "check {at + 1}: {ran}, {skipped.with_commas()} skipped"
   })
 }
 
-pub fn Totals.summary(self) -> Text {
-  lines = @lines().with_noun("line", "lines")
-  converted = "{@converted.with_commas()} converted ({@suspect.with_commas()} suspect)"
-  "{lines} read: {converted}, {@malformed.with_commas()} malformed"
+pub fn summary(totals: Totals) -> Text {
+  lines = totals.lines().with_noun("line", "lines")
+  converted = "{totals.converted.with_commas()} converted ({totals.suspect.with_commas()} suspect)"
+  "{lines} read: {converted}, {totals.malformed.with_commas()} malformed"
 }
 
 // Remarks on the run as a whole, so that a report with no findings can't be mistaken for a pass.
 pub fn notes(layout: Layout, totals: Totals) -> List<Text> {
   var remarks = List<Text>()
-  if totals.mixed_lengths() is some(mixed) { remarks.push(mixed) }
+  if mixed_lengths(totals) is some(mixed) { remarks.push(mixed) }
 
   missing = layout.missing_items()
   if not missing.is_empty() {

@@ -73,12 +73,12 @@ test "a note names the type or the rating that a table lacks, and a full table g
 }
 
 test "the summary accounts for every line" {
-  expect Totals { converted: 1200, suspect: 3, malformed: 2 }.summary()
+  expect summary(Totals { converted: 1200, suspect: 3, malformed: 2 })
     == "1,202 lines read: 1,200 converted (3 suspect), 2 malformed"
 }
 
 test "a check's line has its counts, with commas" {
   totals = Totals { tallies: [Tally {}, Tally { failed: 2, passed: 1040, skipped: 7 }] }
-  expect totals.check_lines()
+  expect check_lines(totals)
     == ["check 1: 0 failed, 0 passed, 0 skipped", "check 2: 2 failed, 1,040 passed, 7 skipped"]
 }
