@@ -3,7 +3,7 @@
 import ./checks { Check, all_suit }
 import ./layout { Column, Layout }
 import ./line { Line }
-import ./record
+import ./record { Record }
 import ./report
 import ./verdict { Seen, Verdict }
 
@@ -34,40 +34,33 @@ pub fn Outcome.new(
   // The checks never see a malformed line, and each of them judges every other.
   claim if result.row is none { result.verdicts.size == 0 and identical(seen, old seen) }
   claim if record.read_cells(line, layout, lengths) is some(cells) {
+    converted = Record { line_number, line, cells }
     result.verdicts.size == checks.size and every at, check in checks {
-      verdict.is_right(result.verdicts[at], check, layout, line.length, cells, (old seen)[at])
-        and verdict.remembers(
-          line_number,
-          check,
-          line.length,
-          cells,
-          result.verdicts[at],
-          (old seen)[at],
-          seen[at],
-        )
+      verdict.is_right(result.verdicts[at], check, layout, converted, (old seen)[at])
+        and verdict.remembers(check, converted, result.verdicts[at], (old seen)[at], seen[at])
     }
   }
 
   // The checks only add: to the last cell of the row, and after the other findings.
   claim if record.read_cells(line, layout, lengths) is some(cells) {
+    converted = Record { line_number, line, cells }
     verdicts = result.verdicts
     failed = verdict.failed_fields(checks, verdicts)
     result.row == record.csv_row(line_number, layout, cells, failed)
       and result.messages
-        == report.findings(line_number, line, layout, cells)
-          + report.check_findings(line_number, line, layout, cells, checks, verdicts)
+        == report.findings(converted, layout)
+          + report.check_findings(converted, layout, checks, verdicts)
   }
 
   // The harm would be a mismatch that's converted in silence.
   claim every field in layout.fields {
-    if result.row is not none
+    if record.read_cells(line, layout, lengths) is some(cells)
         and (field.item is "58" | "59" | "60" | "62"
           or (field.item == "61"
             and not field.no_value.has(record.trimmed_at(line, field.columns))))
         and record.is_mismatch(line, layout, field) {
-      any message in result.messages {
-        report.opens_with(message, report.record_name(line_number, line, layout), field)
-      }
+      name = report.record_name(Record { line_number, line, cells }, layout)
+      any message in result.messages { report.opens_with(message, name, field) }
     }
   }
 
@@ -84,9 +77,10 @@ pub fn Outcome.new(
   cells = record.read_cells(line, layout, lengths)
     else return Outcome { row: none, messages: [report.malformed(line_number, line, lengths)] }
 
-  verdicts = verdict.judge_all(line_number, checks, layout, line.length, cells, edit seen)
-  messages = report.findings(line_number, line, layout, cells)
-    + report.check_findings(line_number, line, layout, cells, checks, verdicts)
+  converted = Record { line_number, line, cells }
+  verdicts = verdict.judge_all(checks, layout, converted, edit seen)
+  messages =
+    report.findings(converted, layout) + report.check_findings(converted, layout, checks, verdicts)
   row = record.csv_row(line_number, layout, cells, verdict.failed_fields(checks, verdicts))
   Outcome { row, messages, verdicts }
 }

@@ -17,6 +17,9 @@ pub type Problem =
 // `text` is what goes in the CSV.
 pub data Cell { text: Text, problem: Problem? = none }
 
+// A line that was converted, with a cell for each of the layout's fields.
+pub data Record { line_number: Int, line: read Line, cells: [Cell] }
+
 pub spec fn Cell.is_left_out(self) -> Bool { @problem is some(:not_a_number | :control_character) }
 
 // True if there's a cell for each field, and those that were left out are empty.

@@ -3,7 +3,7 @@ import json
 import ./checks { Check, all_suit }
 import ./layout { Column, Columns, Field, Layout }
 import ./line { Line }
-import ./record { Cell, Problem }
+import ./record { Problem, Record, characters_in, suspect_positions, trimmed_at }
 import ./totals { Tally, Totals }
 import ./verdict { Verdict, failures }
 
@@ -74,25 +74,24 @@ spec fn field_label(field: Field) -> [u8] {
   }
 }
 
-pub fn findings(line_number: Int, line: Line, layout: Layout, cells: [Cell]) -> List<Text> {
-  require cells.size == layout.fields.size
-  claim result.size == cells.count(cell => cell.problem is not none)
+pub fn findings(record: Record, layout: Layout) -> List<Text> {
+  require record.cells.size == layout.fields.size
 
   // Each suspect cell has its own finding, which names its record and its field.
-  claim result.size == record.suspect_positions(cells, cells.size).size
-  claim every index, at in record.suspect_positions(cells, cells.size) {
-    opens_with(result[index], record_name(line_number, line, layout), layout.fields[at])
+  claim result.size == suspect_positions(record.cells, record.cells.size).size
+  claim every index, at in suspect_positions(record.cells, record.cells.size) {
+    opens_with(result[index], record_name(record, layout), layout.fields[at])
   }
 
   var found = List<Text>()
-  for at, cell in cells {
-    invariant found.size == record.suspect_positions(cells, at).size
-    invariant every index, each in record.suspect_positions(cells, at) {
-      opens_with(found[index], record_name(line_number, line, layout), layout.fields[each])
+  for at, cell in record.cells {
+    invariant found.size == suspect_positions(record.cells, at).size
+    invariant every index, each in suspect_positions(record.cells, at) {
+      opens_with(found[index], record_name(record, layout), layout.fields[each])
     }
 
     if cell.problem is some(problem) {
-      found.push(finding(line_number, line, layout, layout.fields[at], expectation(problem)))
+      found.push(finding(record, layout, layout.fields[at], expectation(problem)))
     }
   }
 
@@ -106,75 +105,67 @@ pub spec fn names_check(text: Str, number: Int) -> Bool {
 
 // Returns a finding for each check that the record failed, in the table's order.
 pub fn check_findings(
-  line_number: Int,
-  line: Line,
+  record: Record,
   layout: Layout,
-  cells: [Cell],
   checks: [Check],
   verdicts: [Verdict],
 ) -> List<Text> {
   proved require all_suit(checks, layout),
-    cells.size == layout.fields.size,
+    record.cells.size == layout.fields.size,
     verdicts.size == checks.size
-  proved require layout.fits_in(line.length)
+  proved require layout.fits_in(record.line.length)
   claim never panics
 
   // Each failure has its own finding, which names its record, its field and its check.
   claim result.size == failures(verdicts, verdicts.size).size
   claim every index, at in failures(verdicts, verdicts.size) {
-    opens_with(
-      result[index],
-      record_name(line_number, line, layout),
-      layout.fields[checks[at].field],
-    ) and names_check(result[index], at + 1)
+    opens_with(result[index], record_name(record, layout), layout.fields[checks[at].field])
+      and names_check(result[index], at + 1)
   }
 
   var found = List<Text>()
   for at, verdict in verdicts {
     invariant found.size == failures(verdicts, at).size
     invariant every index, each in failures(verdicts, at) {
-      opens_with(
-        found[index],
-        record_name(line_number, line, layout),
-        layout.fields[checks[each].field],
-      ) and names_check(found[index], each + 1)
+      opens_with(found[index], record_name(record, layout), layout.fields[checks[each].field])
+        and names_check(found[index], each + 1)
     }
 
     if verdict is :failed(first_line) {
       check = checks[at]
       earlier = if first_line is some(number) { "; it was first on line {number}" } else { "" }
-      expected = "{check_expectation(check, line, layout, cells)}{earlier} (check {at + 1})"
-      found.push(finding(line_number, line, layout, layout.fields[check.field], expected))
+      expected = "{check_expectation(check, record, layout)}{earlier} (check {at + 1})"
+      found.push(finding(record, layout, layout.fields[check.field], expected))
     }
   }
 
   found
 }
 
-fn finding(line_number: Int, line: Line, layout: Layout, field: Field, expected: Str) -> Text {
-  claim opens_with(result, record_name(line_number, line, layout), field)
+fn finding(record: Record, layout: Layout, field: Field, expected: Str) -> Text {
+  claim opens_with(result, record_name(record, layout), field)
   claim result.ends_with(expected)
 
-  place = "{record_name(line_number, line, layout)}: {field_name(field)}"
-  "{place} is {contents(line.at(field.columns))}, but {expected}"
+  place = "{record_name(record, layout)}: {field_name(field)}"
+  "{place} is {contents(record.line.at(field.columns))}, but {expected}"
 }
 
-pub fn record_name(line_number: Int, line: Line, layout: Layout) -> Text {
+pub fn record_name(record: Record, layout: Layout) -> Text {
   // A record goes by its line, and by what's in item 8's columns unless that's blank.
   claim any written: Text {
     id = written.trim_chars(" ")
-    utf8_chars(written) == record.characters_in(line, layout.structure_number)
+    utf8_chars(written) == characters_in(record.line, layout.structure_number)
       and result
         == if id == "" {
-          "line {line_number}"
+          "line {record.line_number}"
         } else {
-          "line {line_number}, structure {quoted(id)}"
+          "line {record.line_number}, structure {quoted(id)}"
         }
   }
 
-  number = record.trimmed_at(line, layout.structure_number)
-  if number.is_empty() { return "line {line_number}" }
-  "line {line_number}, structure {quoted(number)}"
+  number = trimmed_at(record.line, layout.structure_number)
+  if number.is_empty() { return "line {record.line_number}" }
+  "line {record.line_number}, structure {quoted(number)}"
 }
 
 fn field_name(field: Field) -> Text {
@@ -215,10 +206,13 @@ fn expectation(problem: Problem) -> Text {
   }
 }
 
-fn check_expectation(check: Check, line: Line, layout: Layout, cells: [Cell]) -> Text {
-  proved require check.suits(layout), cells.size == layout.fields.size, layout.fits_in(line.length)
+fn check_expectation(check: Check, record: Record, layout: Layout) -> Text {
+  proved require check.suits(layout),
+    record.cells.size == layout.fields.size,
+    layout.fits_in(record.line.length)
   claim never panics
 
+  Record { line, cells, .. } = record
   (field, shown) = (layout.fields[check.field], cells[check.field].text)
   expected = match check.test {
     :required if line.at(field.columns).trim_chars(" ").is_empty() => return "it's required"

@@ -9,7 +9,7 @@ const small_table = """
 fn findings_for(text: Str) -> List<Text> {
   (line, small) = (Line(text), layout.parse(small_table))
   cells = record.read_cells(line, small, [8]) else panic("the line has 8 columns")
-  findings(12, line, small, cells)
+  findings(Record { line_number: 12, line, cells }, small)
 }
 
 test "a finding names its record and its field, and says what was expected" {

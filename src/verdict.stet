@@ -3,7 +3,7 @@ import ./checks { Bound, Check, Comparison, all_suit }
 import ./layout { Field, Layout }
 import ./measurement
 import ./number { Number, is_below }
-import ./record { Cell }
+import ./record { Cell, Record, are_cells_of }
 
 // A duplicate's failure has the line of the first record like it.
 pub type Verdict = skipped | passed | failed(first_line: Int?)
@@ -45,7 +45,8 @@ spec fn limit_of(bound: Bound, layout: Layout, cells: [Cell]) -> Number? {
 }
 
 // README.md's table of tests, for a record that isn't skipped.
-spec fn fails_test(check: Check, layout: Layout, length: Int, cells: [Cell], seen: Seen) -> Bool {
+spec fn fails_test(check: Check, layout: Layout, record: Record, seen: Seen) -> Bool {
+  (length, cells) = (record.line.length, record.cells)
   match check.test {
     :required => cells[check.field].text == ""
     :one_of(codes) => not codes.has(cells[check.field].text)
@@ -64,33 +65,32 @@ pub spec fn is_right(
   verdict: Verdict,
   check: Check,
   layout: Layout,
-  length: Int,
-  cells: [Cell],
+  record: Record,
   seen: Seen,
 ) -> Bool {
   opaque
+  (length, cells) = (record.line.length, record.cells)
   if skips(check, layout, cells) { return verdict is :skipped }
-  if not fails_test(check, layout, length, cells, seen) { return verdict is :passed }
+  if not fails_test(check, layout, record, seen) { return verdict is :passed }
   key = check.operands().map(at => cells[at].text)
   verdict == :failed(if check.test is :unique(_) { first_line_in(seen, length, key) } else { none })
 }
 
 // A check for duplicates remembers each record that passes it, and nothing else ever changes.
 pub spec fn remembers(
-  line_number: Int,
   check: Check,
-  length: Int,
-  cells: [Cell],
+  record: Record,
   verdict: Verdict,
   before: Seen,
   after: Seen,
 ) -> Bool {
   opaque
+  (length, cells) = (record.line.length, record.cells)
   is_new = check.test is :unique(_) and verdict is :passed
   every other: Int {
     every key: List<Text> {
       if is_new and other == length and key == check.operands().map(at => cells[at].text) {
-        first_line_in(after, other, key) == line_number
+        first_line_in(after, other, key) == record.line_number
       } else {
         first_line_in(after, other, key) == first_line_in(before, other, key)
       }
@@ -99,49 +99,38 @@ pub spec fn remembers(
 }
 
 // Returns a verdict for each check, in the table's order. Each check has its own entry in `seen`.
-// `length` is the number of columns in the record's line.
 pub fn judge_all(
-  line_number: Int,
   checks: [Check],
   layout: Layout,
-  length: Int,
-  cells: [Cell],
+  record: Record,
   edit seen: [Seen],
 ) -> List<Verdict> {
   proved require all_suit(checks, layout),
     seen.size == checks.size,
-    record.are_cells_of(cells, layout)
+    are_cells_of(record.cells, layout)
   claim result.size == checks.size
   claim every at, check in checks {
-    is_right(result[at], check, layout, length, cells, (old seen)[at])
-      and remembers(line_number, check, length, cells, result[at], (old seen)[at], seen[at])
+    is_right(result[at], check, layout, record, (old seen)[at])
+      and remembers(check, record, result[at], (old seen)[at], seen[at])
   }
 
   var verdicts = List<Verdict>()
-  for at, check in checks {
-    verdicts.push(judge(line_number, check, layout, length, cells, edit seen[at]))
-  }
-
+  for at, check in checks { verdicts.push(judge(check, layout, record, edit seen[at])) }
   verdicts
 }
 
-fn judge(
-  line_number: Int,
-  check: Check,
-  layout: Layout,
-  length: Int,
-  cells: [Cell],
-  edit seen: Seen,
-) -> Verdict {
-  proved require check.suits(layout), record.are_cells_of(cells, layout)
-  claim is_right(result, check, layout, length, cells, old seen)
-  claim remembers(line_number, check, length, cells, result, old seen, seen)
+fn judge(check: Check, layout: Layout, record: Record, edit seen: Seen) -> Verdict {
+  proved require check.suits(layout), are_cells_of(record.cells, layout)
+  claim is_right(result, check, layout, record, old seen)
+  claim remembers(check, record, result, old seen, seen)
 
   // The harm would be a blank that passes or fails a comparison, as if it were zero.
   claim if check.test is :compare(_, bound) and result is not :skipped {
-    cells[check.field].text != "" and if bound is :field(other) { cells[other].text != "" }
+    record.cells[check.field].text != ""
+      and if bound is :field(other) { record.cells[other].text != "" }
   }
 
+  cells = record.cells
   if is_skipped(check, layout, cells) { return :skipped }
 
   (field, cell) = (layout.fields[check.field], cells[check.field])
@@ -155,9 +144,9 @@ fn judge(
     }
     :unique(further) => {
       key = [cell.text] + further.map(at => cells[at].text)
-      edit lines = seen.get_or_insert(length, Map())
+      edit lines = seen.get_or_insert(record.line.length, Map())
       if lines.get(key) is some(first_line) { return :failed(first_line) }
-      lines[key] = line_number
+      lines[key] = record.line_number
       true
     }
   }
