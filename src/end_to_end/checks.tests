@@ -1,7 +1,8 @@
 // What all the user's checks share, and the tests `required` and `one_of`.
 import server/scenarios { CommandResult }
 import ./helpers {
-  bridge_headings, bridge_table, checks_header, example_checks, record_with, run_nbi, when_header,
+  bridge_headings, bridge_table, checks_header, example_checks, id_table, record_with, run_nbi,
+  when_header,
 }
 
 test "failures follow the other findings, and each field is named once" with scenarios {
@@ -55,6 +56,21 @@ test "a check skips a record whose when cell is none of its codes" with scenario
   expect ran.stdout.lines()[1..].map(row => row.ends_with(",length"))
     == [true, true, false, false, false]
   expect ran.stderr.contains("check 1: 2 failed, 0 passed, 3 skipped\n")
+}
+
+test "when takes one condition, so what looks like a second is a code" with scenarios {
+  layout_table = "{id_table}5A,record_type,5,5,\n20,toll,6,6,\n22,owner,7,8,\n"
+  checks = "{when_header}owner,required,,record_type=1;toll=3\n"
+  ran = run_nbi("000113  \n000211  \n000323  \n00041301\n", layout_table, checks)
+  expect ran.exit_code == 1 and ran.stdout == """
+    line,id,record_type,toll,owner,suspect_fields
+    1,0001,1,3,,owner
+    2,0002,1,1,,owner
+    3,0003,2,3,,
+    4,0004,1,3,01,
+
+    """
+  expect ran.stderr.contains("check 1: 2 failed, 1 passed, 1 skipped\n")
 }
 
 test "a check that never ran has its line, between the notes and the summary" with scenarios {

@@ -1,6 +1,6 @@
 // The main job: converting the guide's records, and reporting ratings that don't fit.
 import server/scenarios
-import ./helpers { column, good_file, good_record, run_nbi, structure }
+import ./helpers { column, good_file, good_record, id_table, run_nbi, structure }
 
 test "a good record converts with nothing to report" with scenarios {
   ran = run_nbi(arguments: "in", files: [good_file])
@@ -34,6 +34,23 @@ test "each mismatch is reported with its record and field, past a malformed line
     2 lines read: 1 converted (1 suspect), 1 malformed
 
     """
+}
+
+test "a route under a structure may leave ratings blank, and letters go by their case"
+    with scenarios {
+  rows = "5A,rec,5,5,\n43B,type,6,7,\n58,deck,8,8,\n59,sup,9,9,\n60,sub,10,10,\n62,cul,11,11,\n"
+  records = ["0001A02    ", "0002Z19   6", "0003a02 77N", "0004B197   ", "0005102777n"]
+  ran = run_nbi(records.join("\n"), id_table + rows)
+  expect ran.exit_code == 1 and ran.stdout == """
+    line,id,rec,type,deck,sup,sub,cul,suspect_fields
+    1,0001,A,02,,,,,
+    2,0002,Z,19,,,,6,
+    3,0003,a,02,,7,7,N,deck
+    4,0004,B,19,7,,,,deck
+    5,0005,1,02,7,7,7,n,cul
+
+    """
+  expect ran.stderr.ends_with("5 lines read: 5 converted (3 suspect), 0 malformed\n")
 }
 
 table Mark       | text: Str {

@@ -21,6 +21,32 @@ test "the user's table sets the columns and decimals, and where the ratings are"
   }
 }
 
+test "a table from a spreadsheet converts whole numbers, and text that needs quotes"
+    with scenarios {
+  header = "Heading,Kind,Start,End,Decimals,Item,Note\r\n"
+  rows = "id,,1,4,0,008,ours\r\ntraffic,number,5,10,0,029,\r\nname,text,11,20,,006a,\r\n"
+  ran = run_nbi(
+    "0007001200ELK, \"OLD\"\n0008000000 ASH RUN  \n0009      OAK       \n",
+    header + rows,
+  )
+  expect ran.exit_code == 0
+    and ran.stdout.lines() == [
+      "line,id,traffic,name,suspect_fields",
+      `1,0007,1200,"ELK, ""OLD""",`,
+      "2,0008,0,ASH RUN,",
+      "3,0009,,OAK,",
+    ]
+  expect ran.stderr.ends_with("3 lines read: 3 converted (0 suspect), 0 malformed\n")
+}
+
+test "two spare columns with one name stop the run before any output" with scenarios {
+  expect run_nbi("0001\n", "item,heading,start,end,decimals,note,note\n8,id,1,4,,a,b\n")
+    == CommandResult {
+      exit_code: 2,
+      stderr: "nbi: can't use the layout: two columns have the same name, on line 1\n",
+    }
+}
+
 test "a table may pick a few fields, and the report says which items it lacks" with scenarios {
   layout_table = "{layout_header}49,length,223,228,1\n58,deck,259,259,\n"
   expect run_nbi(good_record, layout_table) == CommandResult {
@@ -81,6 +107,12 @@ test "ratings that share a column stop the run before any output" with scenarios
     exit_code: 2,
     stderr: "nbi: can't use the layout: item 59 shares a column with item 58, on line 5\n",
   }
+}
+
+test "an item 43B that isn't the end of item 43 stops the run before any output" with scenarios {
+  message = "item 43B has to be the last two columns of item 43, on line 3"
+  expect run_nbi("119\n", "{layout_header}43,whole,1,3,\n43B,type,1,2,\n")
+    == CommandResult { exit_code: 2, stderr: "nbi: can't use the layout: {message}\n" }
 }
 
 test "item 43B may overlap item 43, and a field of no item may overlap ratings" with scenarios {

@@ -47,6 +47,19 @@ test "a longer record needs its length to be given" with scenarios {
   expect run_nbi(good_record, arguments: "--record-length 445").exit_code == 1
 }
 
+test "with a longer length given, a record of the guide's length is malformed" with scenarios {
+  ran = run_nbi(
+    "{good_record}\n{good_record.pad_end(445, '0')}\n",
+    arguments: "--record-length 445",
+  )
+  expect ran.exit_code == 1 and column(ran.stdout, "line") == ["2"]
+  expect ran.stderr == """
+    line 1: malformed, not converted: it has 432 columns, but a record has 445
+    2 lines read: 1 converted (0 suspect), 1 malformed
+
+    """
+}
+
 test "an empty file has only headings" with scenarios {
   ran = run_nbi()
   expect ran.exit_code == 0 and ran.stdout.lines().size == 1

@@ -76,6 +76,14 @@ test "text with a control character matches no code" with scenarios {
   expect ran.exit_code == 1 and ran == run_nbi("0001A\tB\n", coded("9,place,5,7,,\n"))
 }
 
+test "a misspelled no_value column is ignored without a warning" with scenarios {
+  layout_table = coded("10,clear,5,8,2,99.99\n").replace("no_value", "no value")
+  expect run_nbi("00019999\n", layout_table) == CommandResult {
+    stdout: "line,id,clear,suspect_fields\n1,0001,99.99,\n",
+    stderr: "{note}\n1 line read: 1 converted (0 suspect), 0 malformed\n",
+  }
+}
+
 test "an empty code stops the run before any output" with scenarios {
   expect run_nbi("00019999\n", coded("10,clear,5,8,2,99.99;\n")) == CommandResult {
     exit_code: 2,

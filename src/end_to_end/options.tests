@@ -38,6 +38,14 @@ test "a bad table or length stops the run before any output" with scenarios {
     == CommandResult { exit_code: 2, stderr: "nbi: {message}\n" }
 }
 
+test "a length that's short of the user's layout stops the run before any output" with scenarios {
+  expect run_nbi("000100035\n", "{id_table}49,length,5,10,1\n", arguments: "--record-length 9")
+    == CommandResult {
+      exit_code: 2,
+      stderr: "nbi: --record-length is 9, but the layout reaches column 10\n",
+    }
+}
+
 test "printing the layout reads no table of checks" with scenarios {
   expect run_nbi(arguments: "--print-layout --checks missing")
     == run_nbi(arguments: "--print-layout")
